@@ -1,0 +1,23 @@
+# Notes
+
+## Open questions
+SPEC.md is a brief, so these were decided without the owner.
+- **Which mechanisms are there, and which can hit which?** Each section has the eight of a
+  press-and-blow machine. Their travel times and clearances are plausible, but aren't any real
+  machine's, and nor are the figures for heat. Mechanisms of different sections never meet.
+- **What if the old timing and the new are both safe, but going from one to the other isn't?** The
+  change is accepted, and the section lets a lump go by, as diverted, until the way is clear.
+- **What about a timing that has no collision, but can't make a bottle,** such as one that blows
+  before the mold has closed? It's refused too, with a different word.
+- **Does a stop freeze a section?** No. It catches nothing more, but finishes the glass that it has.
+- **Is anything saved, and who may connect?** Nothing is saved, and there's no sign-in.
+
+## What must always hold
+1. No two mechanisms ever collide: not across the end of the cycle, and not while a change is
+   taking effect.
+2. A change is made whole or not at all, and one that's safe and in working order isn't refused.
+3. The fastest speed that's reported is one that I can set, and nothing faster is.
+4. A stopped section never receives glass.
+5. Every lump becomes one bottle, one reject or one diverted lump. None is lost or counted twice.
+6. Glass that's left too hot is reported as slumped, and glass that's chilled too far as cracked,
+   under the section that formed it.
