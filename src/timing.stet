@@ -1,0 +1,127 @@
+// The angles at which one section's mechanisms act, and whether they'd collide at a given speed.
+import arrays
+import ./cycle { Angle, Span, Speed, sweep, ticks, ticks_until }
+import ./mechanisms { Clearance, Mechanism, Motion, clearances }
+
+pub type Edge = on | off
+
+// The moment that a mechanism is told to advance (on) or to retract (off).
+pub data Event { mechanism: Mechanism, edge: Edge }
+
+pub fn on(mechanism: Mechanism) -> Event { Event { mechanism, edge: :on } }
+pub fn off(mechanism: Mechanism) -> Event { Event { mechanism, edge: :off } }
+
+data Angles { on: Angle, off: Angle }
+
+// Angles count from the point where the section catches its lump. Any angles make a Timing, safe or
+// not.
+pub type Timing { angles: [Angles; 8] }
+
+table standard_angles(mechanism: Mechanism) -> Angles {
+  :blank_mold => Angles { on: 0, off: 178 }
+  :funnel     => Angles { on: 22, off: 40 }
+  :baffle     => Angles { on: 58, off: 178 }
+  :plunger    => Angles { on: 76, off: 160 }
+  :arm        => Angles { on: 200, off: 274 }
+  :blow_mold  => Angles { on: 252, off: 74 }
+  :blow_head  => Angles { on: 316, off: 60 }
+  :takeout    => Angles { on: 96, off: 140 }
+}
+
+// What every section starts with.
+pub const standard: Timing = Timing { angles: arrays.map(Mechanism.all, standard_angles) }
+
+pub fn Timing.angle(self, event: Event) -> Angle {
+  angles = @angles[Int(event.mechanism)]
+  match event.edge {
+    :on => angles.on
+    :off => angles.off
+  }
+}
+
+pub fn Timing.set(edit self, event: Event, angle: Angle) {
+  claim every other: Event {
+    @angle(other) == if other == event { angle } else { (old self).angle(other) }
+  }
+
+  edit angles = @angles[Int(event.mechanism)]
+  match event.edge {
+    :on => angles.on = angle
+    :off => angles.off = angle
+  }
+}
+
+// How many ticks after a lump is caught an event happens for that lump. The blow side starts when
+// the arm brings the glass over, so its events usually run on into the next cycle.
+pub fn Timing.position(self, event: Event) -> Int {
+  on_angle = ticks(@angle(on(event.mechanism)))
+  side_start = match event.mechanism {
+    :blank_mold | :funnel | :baffle | :plunger | :arm => 0
+    :blow_mold | :blow_head | :takeout => ticks(@angle(on(:arm)))
+  }
+
+  side_start + ticks_until(side_start, on_angle) + ticks_until(on_angle, ticks(@angle(event)))
+}
+
+// When a motion happens for one lump, counted from when that lump is caught.
+pub fn Timing.span(self, motion: Motion, speed: Speed) -> Span {
+  // Whichever cycle it's placed in, a span is where the angles and the travel times say that it is.
+  claim every position: Int {
+    result.recurs_at(position) == @is_in(motion, speed, position)
+  }
+
+  mechanism = motion.mechanism
+  starts = @position(on(mechanism))
+  returns = @position(off(mechanism))
+  is_home = returns + sweep(mechanism.retract_ms, speed)
+  match motion.phase {
+    :advance => Span { start: starts, end: starts + sweep(mechanism.advance_ms, speed) }
+    :retract => Span { start: returns, end: is_home }
+    :whole => Span { start: starts, end: is_home }
+  }
+}
+
+// ## Collisions
+
+// Whether a motion is under way at a position, with this timing repeated in every cycle.
+pub spec fn Timing.is_in(self, motion: Motion, speed: Speed, position: Int) -> Bool {
+  mechanism = motion.mechanism
+  on_at = ticks(@angle(on(mechanism)))
+  off_at = ticks(@angle(off(mechanism)))
+  retract = sweep(mechanism.retract_ms, speed)
+  match motion.phase {
+    :advance => ticks_since(on_at, position) < sweep(mechanism.advance_ms, speed)
+    :retract => ticks_since(off_at, position) < retract
+    :whole => ticks_since(on_at, position) < ticks_since(on_at, off_at) + retract
+  }
+}
+
+spec fn ticks_since(angle: Int, position: Int) -> Int { (position - angle).floor_mod(3_600_000) }
+
+pub spec fn Timing.collides_at(self, clearance: Clearance, speed: Speed, position: Int) -> Bool {
+  @is_in(clearance.a, speed, position) and @is_in(clearance.b, speed, position)
+}
+
+pub spec fn Timing.is_clear(self, speed: Speed) -> Bool {
+  every clearance in clearances {
+    every position: Int { not @collides_at(clearance, speed, position) }
+  }
+}
+
+pub data Collision { clearance: Clearance, position: Int }
+
+pub fn Timing.collision(self, speed: Speed) -> Collision? {
+  // No collision is missed, and one that's reported is real.
+  claim (result is none) == @is_clear(speed)
+  claim if result is some(found) {
+    clearances.has(found.clearance) and @collides_at(found.clearance, speed, found.position)
+  }
+
+  for clearance in clearances {
+    if cycle.overlap(@span(clearance.a, speed), @span(clearance.b, speed)) is some(position) {
+      return Collision { clearance, position }
+    }
+  }
+
+  none
+}
