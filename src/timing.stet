@@ -125,3 +125,39 @@ pub fn Timing.collision(self, speed: Speed) -> Collision? {
 
   none
 }
+
+// ## Working order
+
+// A timing could avoid every collision and still make no bottle, say by blowing before the mold has
+// closed. So for each lump, `first` can't come after `then`.
+pub data Precedence { first: Event, then: Event }
+
+const working_order: List<Precedence> = [
+  Precedence { first: on(:blank_mold), then: on(:funnel) },
+  Precedence { first: off(:funnel), then: on(:baffle) },
+  Precedence { first: on(:baffle), then: on(:plunger) },
+  Precedence { first: off(:plunger), then: off(:baffle) },
+  Precedence { first: off(:plunger), then: off(:blank_mold) },
+  Precedence { first: off(:baffle), then: on(:arm) },
+  Precedence { first: off(:blank_mold), then: on(:arm) },
+  Precedence { first: on(:blow_mold), then: off(:arm) },
+  Precedence { first: off(:arm), then: on(:blow_head) },
+  Precedence { first: off(:blow_head), then: off(:blow_mold) },
+  Precedence { first: off(:blow_mold), then: on(:takeout) },
+]
+
+pub spec fn Timing.is_in_order(self) -> Bool {
+  every rule in working_order { @position(rule.first) <= @position(rule.then) }
+}
+
+pub spec fn Timing.is_sound(self, speed: Speed) -> Bool { @is_clear(speed) and @is_in_order() }
+
+pub type Fault = collision(Collision) | out_of_order(Precedence)
+
+// Why a section can't run with this timing at this speed. A collision is named first.
+pub fn Timing.fault(self, speed: Speed) -> Fault? {
+  claim (result is none) == @is_sound(speed)
+
+  if @collision(speed) is some(found) { return :collision(found) }
+  :out_of_order(try working_order.first_where(rule => @position(rule.first) > @position(rule.then)))
+}

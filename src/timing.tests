@@ -38,3 +38,27 @@ test "the blow side's events run on into the next cycle" {
   expect standard.position(off(:blow_head)) == 4_200_000
   expect standard.position(on(:takeout)) == 4_560_000
 }
+
+test "the standard timing is in working order" { expect standard.fault(10) is none }
+
+test "blowing into an open mold hits nothing, but is out of order" {
+  timing = standard_with([(on(:blow_head), 175), (off(:blow_head), 190)])
+  expect timing.fault(10)
+    == :out_of_order(Precedence { first: off(:blow_head), then: off(:blow_mold) })
+}
+
+test "the baffle can't cap the blank mold before the glass is in it" {
+  timing = standard_with([(on(:baffle), 16), (on(:funnel), 195), (off(:funnel), 197)])
+  expect timing.fault(1) == :out_of_order(Precedence { first: off(:funnel), then: on(:baffle) })
+}
+
+test "the blow side may begin on either side of 360 degrees" {
+  timing = standard_with([
+    (on(:arm), 330),
+    (on(:blow_mold), each(359.9, 0)),
+    (off(:arm), 10),
+    (on(:blow_head), 20),
+    (on(:blank_mold), 18),
+  ])
+  expect timing.fault(1) is none
+}

@@ -1,0 +1,103 @@
+// What the engineers have set: the speed, and each section's timing.
+import ./cycle { Angle, Speed }
+import ./timing { Event, Fault, Timing }
+
+const max_sections = 12
+
+pub type SectionCount = Int where 1 <= it <= max_sections
+
+const standard_speed: Speed = 10
+
+pub type Setup { pub readonly speed: Speed, pub readonly timings: List<Timing> }
+  where 1 <= timings.size <= max_sections
+  // **No collisions.** This covers stopped sections too, so one can always be started.
+  claim every timing in @timings { timing.is_sound(@speed) }
+
+pub fn Setup.new(sections: SectionCount) -> Setup {
+  claim result.timings.size == sections
+
+  Setup { speed: standard_speed, timings: List.filled(sections, timing.standard) }
+}
+
+// Here and in the rest of the machine, sections count from 0.
+pub type Scope = every_section | section(Size)
+pub type Edit = speed(Speed) | angle(Scope, Event, Angle)
+
+pub data Refusal { section: Size, fault: Fault }
+
+// Returns the setup that a change leads to. Only that end result has to be sound, so one edit may
+// make room for another. If two edits set the same thing, the later one wins.
+pub fn Setup.changed(self, edits: [Edit]) -> Setup fails Refusal {
+  // **Whole changes.** A change is accepted exactly when it leaves every section sound, and then
+  // all of it is made.
+  claim succeeds == every section, timing in @timings {
+    edited_timing(timing, section, edits).is_sound(edited_speed(@speed, edits))
+  }
+
+  claim if succeeds {
+    result.speed == edited_speed(@speed, edits)
+      and result.timings.size == @timings.size
+      and every section, timing in @timings {
+        result.timings[section] == edited_timing(timing, section, edits)
+      }
+  }
+
+  speed = edited_speed(@speed, edits)
+  timings =
+    List.filled_by(@timings.size, section => edited_timing(@timings[section], section, edits))
+  if refusal(timings, speed) is some(found) { fail found }
+  Setup { speed, timings }
+}
+
+fn refusal(timings: [Timing], speed: Speed) -> Refusal? {
+  claim (result is none) == every timing in timings { timing.is_sound(speed) }
+
+  for section, timing in timings {
+    if timing.fault(speed) is some(fault) { return Refusal { section, fault } }
+  }
+
+  none
+}
+
+fn edited_speed(before: Speed, edits: [Edit]) -> Speed {
+  claim result == (last_speed(edits) else before)
+
+  var speed = before
+  for at, each_edit in edits {
+    invariant speed == (last_speed(edits[..at]) else before)
+
+    if each_edit is :speed(wanted) { speed = wanted }
+  }
+
+  speed
+}
+
+fn edited_timing(before: Timing, section: Size, edits: [Edit]) -> Timing {
+  claim every event: Event {
+    result.angle(event) == (last_angle(edits, section, event) else before.angle(event))
+  }
+
+  var edited = before
+  for at, each_edit in edits {
+    invariant every event: Event {
+      edited.angle(event) == (last_angle(edits[..at], section, event) else before.angle(event))
+    }
+
+    :angle(scope, event, angle) = each_edit else continue
+    if scope is :every_section or scope == :section(section) { edited.set(event, angle) }
+  }
+
+  edited
+}
+
+spec fn last_speed(edits: [Edit]) -> Speed? {
+  if (try edits.last()) is :speed(speed) { speed } else { last_speed(edits[..edits.size - 1]) }
+}
+
+spec fn last_angle(edits: [Edit], section: Size, event: Event) -> Angle? {
+  match try edits.last() {
+    :angle(:every_section, named, angle) if named == event => angle
+    :angle(:section(only), named, angle) if named == event and only == section => angle
+    else => last_angle(edits[..edits.size - 1], section, event)
+  }
+}

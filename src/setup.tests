@@ -1,0 +1,37 @@
+import ./timing { off, on }
+
+fn arm_angles(setup: Setup) -> List<Angle> { setup.timings.map(timing => timing.angle(on(:arm))) }
+
+test "an edit reaches the sections that it names, and a later one wins" {
+  setup = Setup(3).changed([
+    :angle(:section(0), on(:arm), 201),
+    :angle(:every_section, on(:arm), 202),
+    :angle(:section(2), on(:arm), 203),
+    :speed(9),
+    :speed(11),
+  ])
+  expect arm_angles(setup) == [202, 202, 203]
+  expect setup.speed == 11
+}
+
+test "one section's collision refuses the change for all of them" {
+  expect Setup(3).changed([:speed(11), :angle(:section(1), on(:arm), 190)]) fails Refusal {
+    section: 1,
+    fault: :collision(_),
+  }
+}
+
+test "a speed that's too fast for the timing is refused" {
+  expect Setup(3).changed([:speed(13.4)]) fails Refusal { section: 0, fault: :collision(_) }
+}
+
+test "edits that would each collide alone may be sound together" {
+  sooner: Edit = :angle(:every_section, on(:arm), 190)
+  expect Setup(1).changed([sooner]) fails Refusal { .. }
+  expect arm_angles(Setup(1).changed([sooner, :speed(8)])) == [190]
+
+  opens: Edit = :angle(:every_section, off(:blank_mold), 170)
+  expect Setup(1).changed([opens]) fails Refusal { .. }
+  lowers: Edit = :angle(:every_section, off(:plunger), 150)
+  expect Setup(1).changed([opens, lowers]).timings[0].angle(off(:blank_mold)) == 170
+}
