@@ -1,14 +1,53 @@
-// Carries out each command, and words its answer.
-import ./mechanisms { Mechanism }
+// Carries out each command, and words its answer. Each command sees the machine at one instant.
+import shared_state { SharedState }
+import ./cycle
+import ./mechanisms { Mechanism, Motion }
 import ./protocol { Command }
+import ./setup { Refusal, Setup }
+import ./timing { Event, Timing, off, on }
+
+pub shared port Shared = SharedState<Setup>
 
 // Returns the lines of the answer.
-pub fn run(command: Command) -> List<Text> {
+pub fn run(command: Command) -> List<Text> fails Refusal {
   match command {
     :mechanisms => Mechanism.all.map(mechanism => travel_line(mechanism))
+    :timing(section) => shared_state.read(Shared, setup => timing_lines(setup.timings[section]))
+    :check(edits) => {
+      _ = shared_state.read(Shared, setup => setup.changed(edits))
+      []
+    }
+    :set(edits) => {
+      shared_state.change(Shared, (setup, _) => setup = setup.changed(edits))
+      []
+    }
   }
 }
 
 fn travel_line(mechanism: Mechanism) -> Text {
   "{mechanism.name} advance_ms={mechanism.advance_ms} retract_ms={mechanism.retract_ms}"
 }
+
+fn timing_lines(angles: Timing) -> List<Text> {
+  Mechanism.all.map(mechanism => {
+    "{mechanism.name} on={angles.angle(on(mechanism))} off={angles.angle(off(mechanism))}"
+  })
+}
+
+pub fn refusal_text(refusal: Refusal) -> Text {
+  section = "section={refusal.section + 1}"
+  match refusal.fault {
+    :collision(found) => {
+      motions = "{motion_name(found.clearance.a)} {motion_name(found.clearance.b)}"
+      "collision {section} at={cycle.angle_at(found.position)} {motions}"
+    }
+    :out_of_order(rule) => "order {section} {event_name(rule.first)} after {event_name(rule.then)}"
+  }
+}
+
+fn motion_name(motion: Motion) -> Text {
+  if motion.phase is :whole { return motion.mechanism.name }
+  "{motion.mechanism.name}.{motion.phase.name}"
+}
+
+fn event_name(event: Event) -> Text { "{event.mechanism.name}.{event.edge.name}" }

@@ -1,4 +1,5 @@
 // These tests run the real main on a simulated network and clock.
+import tasks
 import server/scenarios { checkpoint, send_sigterm, write_bytes }
 
 with scenarios
@@ -20,6 +21,49 @@ test "MECHANISMS lists how long each stroke takes" {
     expect lines.size == 9
     expect lines[0] == "OK 8"
     expect lines[5] == "arm advance_ms=650 retract_ms=500"
+  })
+}
+
+// The line of TIMING that's about the arm.
+fn arm_of(section: Int) -> Text { ask("TIMING {section}").lines()[5] }
+
+test "SET changes the sections that it names, and CHECK changes nothing" {
+  with_server(() => {
+    expect ask("CHECK all.arm.on=205") == "OK 0"
+    expect arm_of(1) == "arm on=200.0 off=274.0"
+
+    expect ask("SET all.arm.on=205 2.arm.off=275.5") == "OK 0"
+    expect arm_of(1) == "arm on=205.0 off=274.0"
+    expect arm_of(2) == "arm on=205.0 off=275.5"
+  })
+}
+
+test "a change that's refused says why, and none of it is made" {
+  with_server(() => {
+    start = "{each("SET", "CHECK")} 1.arm.on=205"
+    expect ask("{start} 4.arm.on=190") == "ERR collision section=4 at=190.0 arm blank_mold"
+    expect ask("{start} speed=12.1") == "ERR collision section=1 at=252.0 arm.advance blow_mold"
+    expect ask("{start} 3.blow_head.on=175 3.blow_head.off=190")
+      == "ERR order section=3 blow_head.off after blow_mold.off"
+    expect ask("{start} 7.arm.on=205") == "ERR bad section"
+    expect arm_of(1) == "arm on=200.0 off=274.0"
+  })
+}
+
+test "a collision that wraps around the cycle is refused" {
+  with_server(() => {
+    expect ask("SET 5.blow_head.on=10 5.arm.off=335")
+      == "ERR collision section=5 at=0.0 arm blank_mold"
+    expect ask("SET 5.blow_head.on=10 5.arm.off=330") == "OK 0"
+  })
+}
+
+test "of two changes at once that are only safe apart, exactly one is made" {
+  with_server(() => {
+    changes = ["SET speed=13", "SET 1.arm.on=210"]
+    replies = simulate(only: [], () => tasks.map(changes, change => send(change, change)))
+    expect replies.sorted() == ["ERR collision section=1 at=252.0 arm.advance blow_mold", "OK 0"]
+    expect (arm_of(1) == "arm on=210.0 off=274.0") == (replies[1] == "OK 0")
   })
 }
 

@@ -1,18 +1,35 @@
 // Parses a line into a command. README.md lists the commands.
+import ./cycle { Angle, Speed, Tenths }
+import ./mechanisms { Mechanism }
+import ./setup { Edit, Scope, SectionCount }
+import ./timing { Edge, Event }
 
-pub type Command = mechanisms
+pub type Command = mechanisms | timing(section: Size) | check(List<Edit>) | set(List<Edit>)
+
+pub type Expected = section | setting | angle | speed
 
 pub type ParseError =
   | unknown  // The line doesn't begin with a command.
   | usage(form: Text)
+  | bad(Expected)
 
 // How each command is written.
-const forms: List<Text> = ["MECHANISMS"]
+const forms: List<Text> = [
+  "MECHANISMS",
+  "TIMING section",
+  "CHECK setting=value ...",
+  "SET setting=value ...",
+]
 
-pub fn parse(line: [u8]) -> Command {
+// Every section in the result is one that the machine has.
+pub fn parse(line: [u8], sections: SectionCount) -> Command {
   text = (line.utf8() else fail ParseError.unknown).lower_ascii()
-  match text.words().list()[..] {
+  words = text.words().list()
+  match words[..] {
     ["mechanisms"] => :mechanisms
+    ["timing", section] => :timing(parse_section(section, sections))
+    ["check", _, ..] => :check(words[1..].map(word => parse_edit(word, sections)))
+    ["set", _, ..] => :set(words[1..].map(word => parse_edit(word, sections)))
     [word, ..] => fail ParseError.usage(form_of(word) else fail ParseError.unknown)
     [] => fail ParseError.unknown
   }
@@ -21,3 +38,35 @@ pub fn parse(line: [u8]) -> Command {
 fn form_of(word: Str) -> Text? {
   forms.first_where(form => form.cut(' ').0.equals_no_case_ascii(word))
 }
+
+// Reads a word such as `speed=10.5`, `2.arm.on=205` or `all.arm.on=205`.
+fn parse_edit(word: Str, sections: SectionCount) -> Edit {
+  (name, some(value)) = word.cut('=') else fail ParseError.bad(:setting)
+  match name.split('.').list()[..] {
+    ["speed"] => :speed(parse_speed(value) else fail ParseError.bad(:speed))
+    [scope, mechanism, edge] => :angle(
+      parse_scope(scope, sections),
+      parse_event(mechanism, edge) else fail ParseError.bad(:setting),
+      parse_angle(value) else fail ParseError.bad(:angle),
+    )
+    else => fail ParseError.bad(:setting)
+  }
+}
+
+fn parse_scope(word: Str, sections: SectionCount) -> Scope {
+  if word == "all" { :every_section } else { :section(parse_section(word, sections)) }
+}
+
+// Engineers number the sections from 1.
+fn parse_section(word: Str, sections: SectionCount) -> Size {
+  number = word.parse_digits(10) else fail ParseError.bad(:section)
+  if not (1 <= number <= sections) { fail ParseError.bad(:section) }
+  number - 1
+}
+
+fn parse_event(mechanism: Str, edge: Str) -> Event? {
+  Event { mechanism: try Mechanism.from_name(mechanism), edge: try Edge.from_name(edge) }
+}
+
+fn parse_speed(word: Str) -> Speed? { Speed.of(try Tenths.read(word)) }
+fn parse_angle(word: Str) -> Angle? { Angle.of(try Tenths.read(word)) }

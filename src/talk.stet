@@ -2,7 +2,8 @@
 import net
 import server/listener
 import ./commands
-import ./protocol
+import ./protocol { ParseError }
+import ./setup { Refusal, SectionCount }
 
 // This has room for a change that names every angle of every section.
 const max_line_size = 8_192
@@ -14,15 +15,17 @@ pub const options: listener.Options = listener.Options {
   files_per_connection: 0,
 }
 
-pub fn handle_connection(edit connection: listener.Connection) {
+pub fn handle_connection(edit connection: listener.Connection, sections: SectionCount) {
   loop {
     connection.mark_idle()  // A shutdown doesn't wait for a connection that is between requests.
     line = connection.read_line(max_line_size)
-    reply = ok_reply(commands.run(protocol.parse(line))) catch e {
+    reply = ok_reply(commands.run(protocol.parse(line, sections))) catch e {
       match e {
         // The client may be speaking another protocol, so its later lines mustn't run as commands.
-        :unknown => return connection.send("ERR unknown\n")
-        :usage(form) => "ERR usage {form}\n"
+        ParseError(:unknown) => return connection.send("ERR unknown\n")
+        ParseError(:usage(form)) => "ERR usage {form}\n"
+        ParseError(:bad(expected)) => "ERR bad {expected.name}\n"
+        Refusal(refusal) => "ERR {commands.refusal_text(refusal)}\n"
       }
     }
 

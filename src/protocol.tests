@@ -1,0 +1,31 @@
+fn parse_line(line: Str) -> Command { parse(line, 6) }
+
+test "a change lists its edits in order" {
+  expect parse_line("SET speed=10.5 all.arm.on=0 6.Takeout.OFF=359.9") == :set([
+    :speed(10.5),
+    :angle(:every_section, timing.on(:arm), 0),
+    :angle(:section(5), timing.off(:takeout), 359.9),
+  ])
+}
+
+test "a number that's out of range or too precise is refused, and not rounded" {
+  angle = each("360", "-0.1", "12.34", "", "x", "nan", "99999999999999999999")
+  expect parse_line("SET 1.arm.on={angle}") fails :bad(:angle)
+  expect parse_line("SET speed={each("0", "0.9", "60.1", "10.05")}") fails :bad(:speed)
+}
+
+test "a section has to exist" {
+  section = each("0", "7", "-1", "x", "99999999999999999999")
+  expect parse_line("TIMING {section}") fails :bad(:section)
+  expect parse_line("CHECK {section}.arm.on=200") fails :bad(:section)
+}
+
+test "a setting has to exist, and to have a value" {
+  word = each("speed", "arm.on=1", "1.leg.on=1", "1.arm.up=1", "1.arm.on.off=1", "=")
+  expect parse_line("SET speed=10 {word}") fails :bad(:setting)
+  expect parse_line("SET") fails :usage("SET setting=value ...")
+}
+
+test "no line makes the parser panic" (start: Text, rest: List<u8>) {
+  _ = parse(concat([each("", "SET ", "SET 1.arm.on="), start, rest]), 6) catch _ { return }
+}
