@@ -32,6 +32,11 @@ pub fn sweep(travel_ms: TravelMs, speed: Speed) -> Int {
   travel_ms * ticks_per_ms(speed)
 }
 
+// How long the cycle takes to turn by some ticks, to the microsecond below.
+pub fn time_for(distance: Int, speed: Speed) -> Duration {
+  (distance * 1_000 / ticks_per_ms(speed)) * 1us
+}
+
 fn ticks_per_ms(speed: Speed) -> Int { 6 * speed.units }
 
 // The positions from `start` up to `end`, which isn't included. They may run on into later cycles.

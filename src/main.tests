@@ -58,6 +58,27 @@ test "a collision that wraps around the cycle is refused" {
   })
 }
 
+test "LIMIT gives a speed that can be set, and why the next one can't" {
+  with_server(() => {
+    expect ask("LIMIT")
+      == "OK 2\nfastest=13.3\nbeyond: collision section=1 at=252.0 arm.advance blow_mold"
+
+    expect ask("SET 4.arm.on=196") == "OK 0"
+    reason = "collision section=4 at=196.0 arm blank_mold"
+    expect ask("LIMIT") == "OK 2\nfastest=12.0\nbeyond: {reason}"
+    expect ask("SET speed=12.1") == "ERR {reason}"
+    expect ask("SET speed=12") == "OK 0"
+  })
+}
+
+test "CLEARANCES lists each margin, with the tightest first" {
+  with_server(() => {
+    expect ask("SET 2.blow_head.on=10 2.arm.off=327") == "OK 0"
+    expect ask("CLEARANCES 2").starts_with("OK 25\narm blank_mold margin_ms=50\n")
+    expect ask("CLEARANCES 1").contains("\narm blank_mold margin_ms=116\n")
+  })
+}
+
 test "of two changes at once that are only safe apart, exactly one is made" {
   with_server(() => {
     changes = ["SET speed=13", "SET 1.arm.on=210"]

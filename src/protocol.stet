@@ -4,7 +4,13 @@ import ./mechanisms { Mechanism }
 import ./setup { Edit, Scope, SectionCount }
 import ./timing { Edge, Event }
 
-pub type Command = mechanisms | timing(section: Size) | check(List<Edit>) | set(List<Edit>)
+pub type Command =
+  | mechanisms
+  | timing(section: Size)
+  | clearances(section: Size)
+  | limit
+  | check(List<Edit>)
+  | set(List<Edit>)
 
 pub type Expected = section | setting | angle | speed
 
@@ -17,6 +23,8 @@ pub type ParseError =
 const forms: List<Text> = [
   "MECHANISMS",
   "TIMING section",
+  "CLEARANCES section",
+  "LIMIT",
   "CHECK setting=value ...",
   "SET setting=value ...",
 ]
@@ -28,6 +36,8 @@ pub fn parse(line: [u8], sections: SectionCount) -> Command {
   match words[..] {
     ["mechanisms"] => :mechanisms
     ["timing", section] => :timing(parse_section(section, sections))
+    ["clearances", section] => :clearances(parse_section(section, sections))
+    ["limit"] => :limit
     ["check", _, ..] => :check(words[1..].map(word => parse_edit(word, sections)))
     ["set", _, ..] => :set(words[1..].map(word => parse_edit(word, sections)))
     [word, ..] => fail ParseError.usage(form_of(word) else fail ParseError.unknown)

@@ -1,5 +1,5 @@
 // What the engineers have set: the speed, and each section's timing.
-import ./cycle { Angle, Speed }
+import ./cycle { Angle, Speed, Tenths }
 import ./timing { Event, Fault, Timing }
 
 const max_sections = 12
@@ -11,7 +11,7 @@ const standard_speed: Speed = 10
 pub type Setup { pub readonly speed: Speed, pub readonly timings: List<Timing> }
   where 1 <= timings.size <= max_sections
   // **No collisions.** This covers stopped sections too, so one can always be started.
-  claim every timing in @timings { timing.is_sound(@speed) }
+  claim are_sound(@timings, @speed)
 
 pub fn Setup.new(sections: SectionCount) -> Setup {
   claim result.timings.size == sections
@@ -49,8 +49,53 @@ pub fn Setup.changed(self, edits: [Edit]) -> Setup fails Refusal {
   Setup { speed, timings }
 }
 
+// `reason` is why the next speed up would be refused.
+pub data Limit { speed: Speed, reason: Refusal }
+
+// The fastest speed that the timing allows.
+pub fn Setup.limit(self) -> Limit {
+  // **The fastest speed.** The timing is sound at every speed up to this one, and at none above.
+  claim every speed: Speed { are_sound(@timings, speed) == (speed <= result.speed) }
+
+  var allowed = @speed, refused: Speed = 60
+  var reason = refusal(@timings, refused) else panic("the arm can't make both strokes in a second")
+  while refused.units - allowed.units > 1 {
+    invariant are_sound(@timings, allowed) and not are_sound(@timings, refused)
+
+    middle: Speed = Tenths.units((allowed.units + refused.units) / 2)
+    match refusal(@timings, middle) {
+      none => allowed = middle
+      some(found) => {
+        refused = middle
+        reason = found
+      }
+    }
+  }
+
+  prove every speed: Speed { are_sound(@timings, speed) == (speed <= allowed) } by {
+    slower_is_sound(@timings, speed, allowed)
+    slower_is_sound(@timings, refused, speed)
+  }
+
+  Limit { speed: allowed, reason }
+}
+
+spec fn are_sound(timings: [Timing], speed: Speed) -> Bool {
+  every timing in timings { timing.is_sound(speed) }
+}
+
+proof fn slower_is_sound(timings: [Timing], slow: Speed, fast: Speed) {
+  claim if slow <= fast and are_sound(timings, fast) { are_sound(timings, slow) }
+
+  if slow <= fast and are_sound(timings, fast) {
+    prove every each_timing in timings { each_timing.is_clear(slow) } by {
+      timing.slower_is_clear(each_timing, slow, fast)
+    }
+  }
+}
+
 fn refusal(timings: [Timing], speed: Speed) -> Refusal? {
-  claim (result is none) == every timing in timings { timing.is_sound(speed) }
+  claim (result is none) == are_sound(timings, speed)
 
   for section, timing in timings {
     if timing.fault(speed) is some(fault) { return Refusal { section, fault } }

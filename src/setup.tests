@@ -35,3 +35,13 @@ test "edits that would each collide alone may be sound together" {
   lowers: Edit = :angle(:every_section, off(:plunger), 150)
   expect Setup(1).changed([opens, lowers]).timings[0].angle(off(:blank_mold)) == 170
 }
+
+test "the limit is set by the section with the tightest timing, whatever the speed is now" {
+  setup = Setup(3).changed([:speed(each(1, 10, 11.2)), :angle(:section(2), on(:arm), 194.9)])
+  expect setup.limit() is Limit { speed: 11.2, reason: Refusal { section: 2, .. } }
+}
+
+test "a timing that's only clear at the slowest speed has that as its limit" {
+  setup = Setup(1).changed([:speed(1), :angle(:section(0), on(:arm), 179.5)])
+  expect setup.limit().speed == 1
+}

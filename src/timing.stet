@@ -126,6 +126,22 @@ pub fn Timing.collision(self, speed: Speed) -> Collision? {
   none
 }
 
+// The shortest time from the end of either motion to the start of the other.
+pub fn Timing.margin(self, clearance: Clearance, speed: Speed) -> Duration {
+  proved require @is_clear(speed)
+
+  a = @span(clearance.a, speed)
+  b = @span(clearance.b, speed)
+  cycle.time_for(min(ticks_until(a.end, b.start), ticks_until(b.end, a.start)), speed)
+}
+
+// Slowing down never causes a collision, since every stroke then ends at an earlier angle.
+pub proof fn slower_is_clear(timing: Timing, slow: Speed, fast: Speed) {
+  require slow <= fast, timing.is_clear(fast)
+
+  claim timing.is_clear(slow)
+}
+
 // ## Working order
 
 // A timing could avoid every collision and still make no bottle, say by blowing before the mold has
