@@ -24,7 +24,7 @@ pub data Clearance { a: Motion, b: Motion }
 
 fn advancing(mechanism: Mechanism) -> Motion { Motion { mechanism, phase: :advance } }
 fn retracting(mechanism: Mechanism) -> Motion { Motion { mechanism, phase: :retract } }
-fn away(mechanism: Mechanism) -> Motion { Motion { mechanism, phase: :whole } }
+pub fn away(mechanism: Mechanism) -> Motion { Motion { mechanism, phase: :whole } }
 fn apart(a: Motion, b: Motion) -> Clearance { Clearance { a, b } }
 
 const between_mechanisms: List<Clearance> = [

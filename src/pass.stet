@@ -1,0 +1,101 @@
+// One lump's way through a section, which takes longer than a cycle.
+//
+// A lump keeps the timing that it was caught with, so a change never skips or repeats a stroke. But
+// the blow side is still at work on one lump when the blank side starts the next. If those two have
+// different timings, they can collide even though each timing is sound.
+import ./cycle { Span, Speed, ticks_per_cycle }
+import ./mechanisms { Clearance, Mechanism, Motion, away, clearances }
+import ./timing { Timing }
+
+// `caught_at` is a position of the machine's shared cycle. `top_speed` is the most that the machine
+// may run at until the pass is over, so no stroke can outlast its span.
+pub data Pass { caught_at: Int, timing: Timing, top_speed: Speed }
+
+pub fn Pass.span(self, motion: Motion) -> Span {
+  Span { start, end } = @timing.span(motion, @top_speed)
+  Span { start: @caught_at + start, end: @caught_at + end }
+}
+
+pub fn Pass.is_over(self, position: Int) -> Bool {
+  Mechanism.all.all(mechanism => @span(away(mechanism)).end <= position)
+}
+
+// Whether the earlier pass has left each shared space before this one needs it. It wouldn't be
+// enough for them to miss each other, since one lump could then overtake the other.
+pub fn Pass.can_follow(self, earlier: Pass) -> Bool {
+  claim if result { are_apart(earlier, self) and are_apart(self, earlier) }
+
+  clearances.all(clearance => {
+    earlier.span(clearance.a).end <= @span(clearance.b).start
+      and earlier.span(clearance.b).end <= @span(clearance.a).start
+  })
+}
+
+spec fn Pass.is_in(self, motion: Motion, position: Int) -> Bool {
+  span = @timing.span(motion, @top_speed)
+  span.start <= position - @caught_at < span.end
+}
+
+// At no position is a motion of one pass in the way of a motion of the other.
+pub spec fn are_apart(one: Pass, other: Pass) -> Bool {
+  every clearance in clearances {
+    every position: Int {
+      not (one.is_in(clearance.a, position) and other.is_in(clearance.b, position))
+    }
+  }
+}
+
+pub proof fn clear_pass_is_apart_from_itself(pass: Pass) {
+  require pass.timing.is_clear(pass.top_speed)
+
+  claim are_apart(pass, pass)
+
+  prove every clearance in clearances {
+    every position: Int {
+      not (pass.is_in(clearance.a, position) and pass.is_in(clearance.b, position))
+    }
+  } by {
+    spans_miss(pass.timing, pass.top_speed, clearance)
+  }
+}
+
+// **Steady running.** A lump never has to be diverted for one that had the same timing, even if the
+// speed has changed.
+pub proof fn same_timing_can_follow(earlier: Pass, later: Pass) {
+  require earlier.timing == later.timing
+  require earlier.timing.is_sound(earlier.top_speed), later.timing.is_sound(later.top_speed)
+  require later.caught_at >= earlier.caught_at + cycle.ticks_per_cycle
+
+  claim later.can_follow(earlier)
+
+  prove every clearance in clearances {
+    earlier.span(clearance.a).end <= later.span(clearance.b).start
+      and earlier.span(clearance.b).end <= later.span(clearance.a).start
+  } by {
+    starts_are_close(earlier.timing, earlier.top_speed, clearance)
+    spans_miss(earlier.timing, earlier.top_speed, clearance)
+  }
+}
+
+// Two motions that are clear around the cycle miss each other within a pass. If they start less
+// than a cycle apart, each is also over before the other starts again.
+proof fn spans_miss(timing: Timing, speed: Speed, clearance: Clearance) {
+  require timing.is_clear(speed), clearances.has(clearance)
+
+  spec a = timing.span(clearance.a, speed)
+  spec b = timing.span(clearance.b, speed)
+  claim a.end <= b.start or b.end <= a.start
+  claim if (a.start - b.start).abs() < ticks_per_cycle {
+    a.end <= b.start + ticks_per_cycle and b.end <= a.start + ticks_per_cycle
+  }
+
+  prove not timing.collides_at(clearance, speed, a.start)
+  prove not timing.collides_at(clearance, speed, b.start)
+}
+
+proof fn starts_are_close(timing: Timing, speed: Speed, clearance: Clearance) {
+  require timing.is_in_order(), clearances.has(clearance)
+
+  claim (timing.span(clearance.a, speed).start - timing.span(clearance.b, speed).start).abs()
+    < ticks_per_cycle
+}
