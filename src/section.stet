@@ -1,0 +1,90 @@
+// One section at work: the lumps that it holds, and what became of the others.
+import ./cycle { Speed }
+import ./pass { Pass, are_apart }
+
+// `offered` counts the lumps that were cut in this section's turn.
+pub data Tally { offered: Int = 0, diverted: Int = 0, bottles: Int = 0 }
+
+pub data Lump { pass: Pass }
+
+pub type Section {
+  pub readonly is_running: Bool = true,
+  pub readonly lumps: List<Lump> = [],  // The oldest comes first.
+  pub readonly tally: Tally = Tally {},
+}
+  // **No collisions.** This holds between any two lumps, whatever their timings, and within each.
+  claim are_all_apart(@lumps)
+
+  // **Every lump counts once.**
+  claim @tally.offered == @tally.diverted + @tally.bottles + @lumps.size
+
+  // **A stopped section never receives glass.**
+  claim every method {
+    if not old @is_running { @received() == (old self).received() }
+  }
+
+spec fn are_all_apart(lumps: [Lump]) -> Bool {
+  every one in lumps {
+    every other in lumps { are_apart(one.pass, other.pass) }
+  }
+}
+
+// How many lumps it has ever caught.
+pub spec fn Section.received(self) -> Int { @tally.bottles + @lumps.size }
+
+pub fn Section.new() -> Section { Section {} }
+
+// A section that's stopped still finishes the lumps that it has.
+pub fn Section.set_running(edit self, is_running: Bool) { @is_running = is_running }
+
+// Catches a lump that has just been cut, or lets it go by.
+pub fn Section.offer(edit self, new_pass: Pass) {
+  proved require new_pass.timing.is_clear(new_pass.top_speed)
+
+  // A running section only diverts a lump that would run into one that it holds.
+  spec is_caught = old @is_running and (old @lumps).all(lump => new_pass.can_follow(lump.pass))
+  claim @received() == (old self).received() + if is_caught { 1 } else { 0 }
+  claim @tally.offered == old @tally.offered + 1
+
+  @tally.offered += 1
+  if @is_running and @lumps.all(lump => new_pass.can_follow(lump.pass)) {
+    proof pass.clear_pass_is_apart_from_itself(new_pass)
+    @lumps.push(Lump { pass: new_pass })
+  } else {
+    @tally.diverted += 1
+  }
+}
+
+// Counts the lumps whose passes are over.
+pub fn Section.finish(edit self, position: Int) {
+  while @lumps.first() is some(lump) and lump.pass.is_over(position) {
+    _ = @lumps.remove(0)
+    @tally.bottles += 1
+  }
+}
+
+// Lets the lumps that it holds run at a higher speed, if they'd all stay clear.
+pub fn Section.allow_speed(edit self, speed: Speed) {
+  if @lumps.all(lump => lump.pass.top_speed >= speed) { return }
+
+  faster = @lumps.map(lump => Lump {
+    ..lump,
+    pass: Pass { ..lump.pass, top_speed: max(lump.pass.top_speed, speed) },
+  })
+
+  if are_all_clear(faster) { @lumps = faster }
+}
+
+fn are_all_clear(lumps: [Lump]) -> Bool {
+  claim if result { are_all_apart(lumps) }
+
+  for at, lump in lumps {
+    invariant are_all_apart(lumps[..at])
+
+    if lump.pass.timing.collision(lump.pass.top_speed) is not none { return false }
+    if not lumps[..at].all(earlier => lump.pass.can_follow(earlier.pass)) { return false }
+    proof pass.clear_pass_is_apart_from_itself(lump.pass)
+  }
+
+  true
+}

@@ -1,0 +1,75 @@
+import ./cycle { Angle, ticks_per_cycle }
+import ./timing { Event, off, on }
+
+// Runs the section up to its turn in a cycle, and offers it a lump.
+fn Section.take_turn(
+  edit self,
+  cycle_number: Int,
+  changes: [(Event, Angle)] = [],
+  speed: Speed = 10,
+) {
+  var angles = timing.standard
+  for (event, angle) in changes { angles.set(event, angle) }
+  expect angles.fault(speed) is none
+
+  caught_at = cycle_number * ticks_per_cycle
+  @finish(caught_at)
+  @offer(Pass { caught_at, timing: angles, top_speed: speed })
+}
+
+fn Section.top_speeds(self) -> List<Speed> { @lumps.map(lump => lump.pass.top_speed) }
+
+test "a running section catches a lump in every cycle, and holds two at a time" {
+  var section = Section()
+  for cycle_number in 0..5 { section.take_turn(cycle_number) }
+
+  expect section.tally == Tally { offered: 5, bottles: 3 }
+  expect section.lumps.size == 2
+}
+
+test "a stopped section finishes what it holds, and diverts the rest until it's started" {
+  var section = Section()
+  section.take_turn(0)
+  section.set_running(false)
+  for cycle_number in 1..4 { section.take_turn(cycle_number) }
+  expect section.tally == Tally { offered: 4, diverted: 3, bottles: 1 }
+
+  section.set_running(true)
+  section.take_turn(4)
+  expect section.lumps.size == 1
+}
+
+test "one lump goes by if the new timing would run into the old" {
+  var section = Section()
+  section.take_turn(0, [(off(:arm), 335), (on(:blow_head), 10), (on(:blank_mold), 5)])
+  for cycle_number in 1..5 { section.take_turn(cycle_number) }
+
+  expect section.tally == Tally { offered: 5, diverted: 1, bottles: 2 }
+}
+
+test "the lumps in a section speed up only if their own timing allows it" {
+  var section = Section()
+  section.take_turn(0, [(on(:arm), 196)])
+  section.take_turn(1)
+  section.allow_speed(12.1)
+  expect section.top_speeds() == [10, 10]
+
+  section.allow_speed(12)
+  expect section.top_speeds() == [12, 12]
+}
+
+test "they don't speed up if the old timing would then run into the new" {
+  var section = Section()
+  section.take_turn(0, [(off(:arm), 330), (on(:blow_head), 10), (on(:blank_mold), 5)])
+  section.take_turn(1)
+  section.allow_speed(11)
+  expect section.top_speeds() == [10, 10]
+}
+
+test "a lump stays allowed its old speed after a slowdown, since its strokes may have begun" {
+  var section = Section()
+  section.take_turn(0)
+  section.take_turn(1, speed: 5)
+  section.allow_speed(6)
+  expect section.top_speeds() == [10, 6]
+}
