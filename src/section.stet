@@ -32,6 +32,10 @@ spec fn are_all_apart(lumps: [Lump]) -> Bool {
 // How many lumps it has ever caught.
 pub spec fn Section.received(self) -> Int { @tally.bottles + @lumps.size }
 
+pub spec fn Section.allows(self, speed: Speed) -> Bool {
+  every lump in @lumps { speed <= lump.pass.top_speed }
+}
+
 pub fn Section.new() -> Section { Section {} }
 
 // A section that's stopped still finishes the lumps that it has.

@@ -1,0 +1,91 @@
+// The whole machine. A shear cuts one lump for each section in every cycle, at even steps, and the
+// simulation moves from one cut to the next.
+import ./cycle { Speed, ticks_per_cycle }
+import ./pass { Pass }
+import ./section { Section }
+import ./setup { Edit, SectionCount, Setup }
+
+pub type Machine {
+  pub readonly setup: Setup,
+  pub readonly sections: List<Section>,
+  pub readonly speed: Speed,  // until the next cut
+  pub readonly cuts: Int = 0,
+} where sections.size == setup.timings.size and cuts >= 0
+  // **Every lump counts once.** Each was offered to just one section, which accounts for it.
+  claim @cuts == @sections.sum(section => section.tally.offered)
+
+  // **No collisions.** It never runs faster than any lump's pass was checked for.
+  claim every section in @sections { section.allows(@speed) }
+
+  // **A stopped section never receives glass.**
+  claim every method { stopped_get_nothing(old @sections, @sections) }
+
+spec fn stopped_get_nothing(before: [Section], after: [Section]) -> Bool {
+  before.size == after.size and every at, section in before {
+    if not section.is_running { after[at].received() == section.received() }
+  }
+}
+
+pub fn Machine.new(sections: SectionCount) -> Machine {
+  setup = Setup(sections)
+  Machine { setup, sections: List.filled(sections, Section()), speed: setup.speed }
+}
+
+// A new timing starts with each section's next lump, and a new speed with the next cut.
+pub fn Machine.change(edit self, edits: [Edit]) {
+  // **Whole changes.** One that's refused leaves no trace.
+  claim if fails { identical(self, old self) }
+  claim if succeeds { @setup == (old @setup).changed(edits) }
+
+  @setup = @setup.changed(edits)
+}
+
+pub fn Machine.set_running(edit self, section: Size, is_running: Bool) {
+  require section < @sections.size
+
+  claim @sections[section].is_running == is_running
+
+  @sections[section].set_running(is_running)
+}
+
+pub fn Machine.cycles(self) -> Int { @cuts / @sections.size }
+
+// Where the shared cycle stands at a cut.
+fn position_of(cut: Int, sections: Int) -> Int { cut * ticks_per_cycle / sections }
+
+// Turns to the next cut, and offers that lump to the section whose turn it is.
+pub fn Machine.step(edit self) {
+  claim @cuts == old @cuts + 1
+  claim every at, section in @sections { section.is_running == (old @sections)[at].is_running }
+
+  position = position_of(@cuts + 1, @sections.size)
+  for edit section in @sections { section.finish(position) }
+
+  turn = @cuts % @sections.size
+  @cuts += 1
+  @sections[turn].offer(Pass {
+    caught_at: position,
+    timing: @setup.timings[turn],
+    top_speed: @setup.speed,
+  })
+
+  for edit section in @sections { section.allow_speed(@setup.speed) }
+
+  @speed = allowed_speed(@sections, @setup.speed)
+}
+
+// A lump that has an older timing may hold the speed down until its pass is over.
+fn allowed_speed(sections: [Section], wanted: Speed) -> Speed {
+  claim every section in sections { section.allows(result) }
+
+  var speed = wanted
+  for section in sections {
+    for lump in section.lumps { speed = min(speed, lump.pass.top_speed) }
+  }
+
+  speed
+}
+
+pub fn Machine.advance(edit self, cycles: Size) {
+  for _ in 0..cycles * @sections.size { @step() }
+}
