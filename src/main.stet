@@ -7,7 +7,8 @@ import shared_state
 import tasks
 import server/listener
 import ./commands { Shared }
-import ./setup { SectionCount, Setup }
+import ./machine { Machine }
+import ./setup { SectionCount }
 import ./talk
 
 data Options is cli.Cli {
@@ -19,7 +20,7 @@ data Options is cli.Cli {
 fn main() {
   options = cli.read<Options>("bottler")
   address = options.listen
-  with Shared = shared_state.new(Setup(options.sections)) {
+  with Shared = shared_state.new(Machine(options.sections)) {
     has_listened = listener.serve(
       address.host,
       address.port,

@@ -88,6 +88,38 @@ test "of two changes at once that are only safe apart, exactly one is made" {
   })
 }
 
+// A line of REPORT. The seventh is the total.
+fn report_line(number: Int) -> Text { ask("REPORT").lines()[number] }
+
+test "STOP keeps glass from a section until START, and REPORT accounts for every lump" {
+  with_server(() => {
+    for request in ["ADVANCE 10", "STOP 2", "STOP 2", "ADVANCE 3"] { expect ask(request) == "OK 0" }
+    expect report_line(2) == "2 stopped lumps=13 bottles=10 diverted=3 forming=0"
+
+    for request in ["START 2", "ADVANCE 1"] { expect ask(request) == "OK 0" }
+    expect report_line(2) == "2 running lumps=14 bottles=10 diverted=3 forming=1"
+
+    // A pass takes 527 degrees, so the last three sections still hold their lumps from before.
+    expect report_line(7) == "total lumps=84 bottles=72 diverted=3 forming=9"
+  })
+}
+
+test "a stopped section's timing is still checked, so it can always be started" {
+  with_server(() => {
+    expect ask("STOP 3") == "OK 0"
+    expect ask("SET 3.arm.on=190") == "ERR collision section=3 at=190.0 arm blank_mold"
+  })
+}
+
+test "STATUS shows the speed that's set, and the one that the machine has reached" {
+  with_server(() => {
+    expect ask("SET speed=11") == "OK 0"
+    expect ask("STATUS") == "OK 1\nspeed=10.0 set_speed=11.0 sections=6 cycles=0 lumps=0"
+    expect ask("ADVANCE 2") == "OK 0"
+    expect ask("STATUS") == "OK 1\nspeed=11.0 set_speed=11.0 sections=6 cycles=2 lumps=12"
+  })
+}
+
 test "a command may be in any case, and one that's misused keeps the connection" {
   with_server(() => {
     expect ask("MECHANISMS please") == "ERR usage MECHANISMS"

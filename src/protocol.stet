@@ -4,15 +4,23 @@ import ./mechanisms { Mechanism }
 import ./setup { Edit, Scope, SectionCount }
 import ./timing { Edge, Event }
 
+// Other clients wait during an ADVANCE, so a longer run takes several.
+pub type Cycles = Int where 1 <= it <= 1_000
+
 pub type Command =
   | mechanisms
   | timing(section: Size)
   | clearances(section: Size)
   | limit
+  | status
+  | report
   | check(List<Edit>)
   | set(List<Edit>)
+  | stop(section: Size)
+  | start(section: Size)
+  | advance(Cycles)
 
-pub type Expected = section | setting | angle | speed
+pub type Expected = section | setting | angle | speed | cycles
 
 pub type ParseError =
   | unknown  // The line doesn't begin with a command.
@@ -25,8 +33,13 @@ const forms: List<Text> = [
   "TIMING section",
   "CLEARANCES section",
   "LIMIT",
+  "STATUS",
+  "REPORT",
   "CHECK setting=value ...",
   "SET setting=value ...",
+  "STOP section",
+  "START section",
+  "ADVANCE cycles",
 ]
 
 // Every section in the result is one that the machine has.
@@ -38,8 +51,13 @@ pub fn parse(line: [u8], sections: SectionCount) -> Command {
     ["timing", section] => :timing(parse_section(section, sections))
     ["clearances", section] => :clearances(parse_section(section, sections))
     ["limit"] => :limit
+    ["status"] => :status
+    ["report"] => :report
     ["check", _, ..] => :check(words[1..].map(word => parse_edit(word, sections)))
     ["set", _, ..] => :set(words[1..].map(word => parse_edit(word, sections)))
+    ["stop", section] => :stop(parse_section(section, sections))
+    ["start", section] => :start(parse_section(section, sections))
+    ["advance", cycles] => :advance(parse_cycles(cycles) else fail ParseError.bad(:cycles))
     [word, ..] => fail ParseError.usage(form_of(word) else fail ParseError.unknown)
     [] => fail ParseError.unknown
   }
@@ -78,5 +96,6 @@ fn parse_event(mechanism: Str, edge: Str) -> Event? {
   Event { mechanism: try Mechanism.from_name(mechanism), edge: try Edge.from_name(edge) }
 }
 
+fn parse_cycles(word: Str) -> Cycles? { Cycles.of(try word.parse_digits(10)) }
 fn parse_speed(word: Str) -> Speed? { Speed.of(try Tenths.read(word)) }
 fn parse_angle(word: Str) -> Angle? { Angle.of(try Tenths.read(word)) }

@@ -12,11 +12,14 @@ test "a number that's out of range or too precise is refused, and not rounded" {
   angle = each("360", "-0.1", "12.34", "", "x", "nan", "99999999999999999999")
   expect parse_line("SET 1.arm.on={angle}") fails :bad(:angle)
   expect parse_line("SET speed={each("0", "0.9", "60.1", "10.05")}") fails :bad(:speed)
+  expect parse_line("ADVANCE {each("0", "1001", "1.5")}") fails :bad(:cycles)
 }
 
 test "a section has to exist" {
   section = each("0", "7", "-1", "x", "99999999999999999999")
-  expect parse_line("TIMING {section}") fails :bad(:section)
+  expect parse_line("{each("TIMING", "CLEARANCES", "STOP", "START")} {section}") fails :bad(
+    :section
+  )
   expect parse_line("CHECK {section}.arm.on=200") fails :bad(:section)
 }
 

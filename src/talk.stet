@@ -3,6 +3,7 @@ import net
 import server/listener
 import ./commands
 import ./protocol { ParseError }
+import ./reports
 import ./setup { Refusal, SectionCount }
 
 // This has room for a change that names every angle of every section.
@@ -25,7 +26,7 @@ pub fn handle_connection(edit connection: listener.Connection, sections: Section
         ParseError(:unknown) => return connection.send("ERR unknown\n")
         ParseError(:usage(form)) => "ERR usage {form}\n"
         ParseError(:bad(expected)) => "ERR bad {expected.name}\n"
-        Refusal(refusal) => "ERR {commands.refusal_text(refusal)}\n"
+        Refusal(refusal) => "ERR {reports.refusal(refusal)}\n"
       }
     }
 

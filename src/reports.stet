@@ -1,0 +1,78 @@
+// Words what the server tells an engineer.
+import ./cycle
+import ./machine { Machine }
+import ./mechanisms { Clearance, Mechanism, Motion, clearances }
+import ./section { Section }
+import ./setup { Refusal, Setup }
+import ./timing { Event, Timing, off, on }
+
+pub fn travel_times() -> List<Text> {
+  Mechanism.all.map(mechanism => {
+    "{mechanism.name} advance_ms={mechanism.advance_ms} retract_ms={mechanism.retract_ms}"
+  })
+}
+
+pub fn angles(section_timing: Timing) -> List<Text> {
+  Mechanism.all.map(mechanism => {
+    on_angle = section_timing.angle(on(mechanism))
+    "{mechanism.name} on={on_angle} off={section_timing.angle(off(mechanism))}"
+  })
+}
+
+// The tightest comes first.
+pub fn margins(setup: Setup, section: Size) -> List<Text> {
+  clearances
+    .map(clearance => (setup.timings[section].margin(clearance, setup.speed), clearance))
+    .sorted_by(((margin, _)) => margin)
+    .map(((margin, clearance)) => "{clearance_name(clearance)} margin_ms={margin.ms()}")
+}
+
+pub fn limit(setup: Setup) -> List<Text> {
+  found = setup.limit()
+  ["fastest={found.speed}", "beyond: {refusal(found.reason)}"]
+}
+
+pub fn status(machine: Machine) -> List<Text> {
+  speeds = "speed={machine.speed} set_speed={machine.setup.speed}"
+  ["{speeds} sections={machine.sections.size} cycles={machine.cycles()} lumps={machine.cuts}"]
+}
+
+// A line for each section, and one for their total.
+pub fn production(sections: [Section]) -> List<Text> {
+  var lines = List<Text>()
+  for at, section in sections {
+    state = if section.is_running { "running" } else { "stopped" }
+    lines.push("{at + 1} {state} {counts(sections[at..at + 1])}")
+  }
+
+  lines + ["total {counts(sections)}"]
+}
+
+fn counts(sections: [Section]) -> Text {
+  [
+    "lumps={sections.sum(section => section.tally.offered)}",
+    "bottles={sections.sum(section => section.tally.bottles)}",
+    "diverted={sections.sum(section => section.tally.diverted)}",
+    "forming={sections.sum(section => section.lumps.size)}",
+  ].join(" ")
+}
+
+pub fn refusal(reason: Refusal) -> Text {
+  section = "section={reason.section + 1}"
+  match reason.fault {
+    :collision(found) =>
+      "collision {section} at={cycle.angle_at(found.position)} {clearance_name(found.clearance)}"
+    :out_of_order(rule) => "order {section} {event_name(rule.first)} after {event_name(rule.then)}"
+  }
+}
+
+fn clearance_name(clearance: Clearance) -> Text {
+  "{motion_name(clearance.a)} {motion_name(clearance.b)}"
+}
+
+fn motion_name(motion: Motion) -> Text {
+  if motion.phase is :whole { return motion.mechanism.name }
+  "{motion.mechanism.name}.{motion.phase.name}"
+}
+
+fn event_name(event: Event) -> Text { "{event.mechanism.name}.{event.edge.name}" }
