@@ -1,0 +1,92 @@
+// The heat that leaves a lump, and what that does to the bottle.
+//
+// The glass and each mold have one temperature apiece, and heat flows in proportion to the
+// difference. Glass warms the molds and cooling air chills them, so they settle over some minutes.
+
+const air_celsius = 30.0
+const cut_celsius = 1_150.0
+const preheated_celsius = 450.0
+
+// In joules for each degree. A lump weighs about 120 g.
+const glass_capacity = 150.0
+const mold_capacity = 2_500.0
+
+// In watts for each degree of difference.
+const glass_to_air = 3.0
+const glass_to_blank_mold = 24.0
+const glass_to_blow_mold = 40.0
+const mold_to_air = 10.5
+
+// The glass has to leave each mold stiff enough to keep its shape, but not so chilled that it
+// cracks.
+data Window { coldest: F64, hottest: F64 }
+
+const parison_window: Window = Window { coldest: 880.0, hottest: 1_010.0 }
+const bottle_window: Window = Window { coldest: 650.0, hottest: 780.0 }
+
+pub type Outcome = bottle | slumped | cracked
+
+// What's drawing heat from the glass.
+pub type Contact = air | blank_mold | blow_mold
+
+pub data Molds { blank_celsius: F64 = preheated_celsius, blow_celsius: F64 = preheated_celsius }
+
+pub fn Molds.cool(edit self, time: Duration) {
+  share = share_lost(mold_to_air / mold_capacity, time)
+  @blank_celsius -= (@blank_celsius - air_celsius) * share
+  @blow_celsius -= (@blow_celsius - air_celsius) * share
+}
+
+pub data Glass {
+  celsius: F64 = cut_celsius,
+  parison_celsius: F64 = cut_celsius,  // when it last touched the blank mold
+  air_joules: F64 = 0.0,
+  blank_joules: F64 = 0.0,
+  blow_joules: F64 = 0.0,
+}
+
+pub fn Glass.cool(edit self, contact: Contact, time: Duration, edit molds: Molds) {
+  match contact {
+    :air => {
+      drop = (@celsius - air_celsius) * share_lost(glass_to_air / glass_capacity, time)
+      @celsius -= drop
+      @air_joules += drop * glass_capacity
+    }
+    :blank_mold => {
+      @blank_joules += exchange(edit @celsius, edit molds.blank_celsius, glass_to_blank_mold, time)
+      @parison_celsius = @celsius
+    }
+    :blow_mold =>
+      @blow_joules += exchange(edit @celsius, edit molds.blow_celsius, glass_to_blow_mold, time)
+  }
+}
+
+// Moves heat from the glass to a mold, and returns how many joules that was. This is exact for any
+// length of time, so the two never pass each other.
+fn exchange(
+  edit glass_celsius: F64,
+  edit mold_celsius: F64,
+  conductance: F64,
+  time: Duration,
+) -> F64 {
+  capacity = glass_capacity * mold_capacity / (glass_capacity + mold_capacity)
+  joules = (glass_celsius - mold_celsius) * capacity * share_lost(conductance / capacity, time)
+  glass_celsius -= joules / glass_capacity
+  mold_celsius += joules / mold_capacity
+  joules
+}
+
+// How much of a difference in temperature is gone after some time.
+fn share_lost(rate_per_second: F64, time: Duration) -> F64 {
+  1.0 - (-rate_per_second * time.float_seconds()).exp()
+}
+
+// What glass that has left the blow mold has become. The first harm done to it is the one that
+// counts.
+pub fn Glass.outcome(self) -> Outcome {
+  parison_window.defect(@parison_celsius) else bottle_window.defect(@celsius) else :bottle
+}
+
+fn Window.defect(self, celsius: F64) -> Outcome? {
+  if celsius > @hottest { :slumped } else if celsius < @coldest { :cracked } else { none }
+}
