@@ -17,6 +17,7 @@ pub fn run(command: Command) -> List<Text> fails Refusal {
     :limit => report(machine => reports.limit(machine.setup))
     :status => report(machine => reports.status(machine))
     :report => report(machine => reports.production(machine.sections))
+    :heat => report(machine => reports.temperatures(machine.sections))
     :check(edits) => report(machine => {
       _ = machine.setup.changed(edits)
       []

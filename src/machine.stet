@@ -58,8 +58,12 @@ pub fn Machine.step(edit self) {
   claim @cuts == old @cuts + 1
   claim every at, section in @sections { section.is_running == (old @sections)[at].is_running }
 
+  last_cut = position_of(@cuts, @sections.size)
   position = position_of(@cuts + 1, @sections.size)
-  for edit section in @sections { section.finish(position) }
+  for edit section in @sections {
+    section.draw_heat(last_cut, position, @speed)
+    section.finish(position)
+  }
 
   turn = @cuts % @sections.size
   @cuts += 1

@@ -60,3 +60,51 @@ test "a refused change leaves the machine as it was" {
 
   expect machine.setup == Setup(2)
 }
+
+fn tally_after(edits: [Edit], cycles: Size) -> Tally {
+  var machine = Machine(6)
+  machine.change(edits)
+  machine.advance(cycles)
+  machine.sections[0].tally
+}
+
+test "the standard timing makes good bottles from 8 to 11, and rejects well outside that" {
+  expect tally_after([:speed(each(8, 11))], 300) == Tally { offered: 300, bottles: 299 }
+  expect tally_after([:speed(7)], 300) == Tally { offered: 300, cracked: 299 }
+  expect tally_after([:speed(13)], 300) == Tally { offered: 300, slumped: 299 }
+}
+
+test "more time in the blow mold cures the slumping at a higher speed" {
+  expect tally_after([:speed(12)], 300).slumped > 250
+
+  longer: List<Edit> = [
+    :speed(12),
+    :angle(:every_section, on(:blow_head), 310),
+    :angle(:every_section, off(:blow_mold), 100),
+    :angle(:every_section, on(:takeout), 120),
+    :angle(:every_section, off(:takeout), 160),
+  ]
+  expect tally_after(longer, 300) == Tally { offered: 300, bottles: 299 }
+}
+
+test "a section that's stopped for long cracks its bottles until its molds are warm again" {
+  var machine = Machine(6)
+  machine.set_running(0, false)
+  machine.advance(100)
+  machine.set_running(0, true)
+  machine.advance(5)
+  expect machine.sections[0].tally == Tally { offered: 105, diverted: 100, cracked: 4 }
+
+  machine.advance(50)
+  expect machine.sections[0].last_formed?.outcome() == :bottle
+}
+
+test "the first lump's temperatures agree with a separate calculation" {
+  var machine = Machine(12)
+  machine.advance(2)
+  glass = machine.sections[0].last_formed else panic("the first lump is out")
+
+  // These come from integrating the same heat flows in steps of 10 microseconds.
+  expect (glass.parison_celsius - 962.1).abs() < 0.5
+  expect (glass.celsius - 726.2).abs() < 0.5
+}

@@ -94,13 +94,38 @@ fn report_line(number: Int) -> Text { ask("REPORT").lines()[number] }
 test "STOP keeps glass from a section until START, and REPORT accounts for every lump" {
   with_server(() => {
     for request in ["ADVANCE 10", "STOP 2", "STOP 2", "ADVANCE 3"] { expect ask(request) == "OK 0" }
-    expect report_line(2) == "2 stopped lumps=13 bottles=10 diverted=3 forming=0"
+    expect report_line(2)
+      == "2 stopped lumps=13 bottles=10 slumped=0 cracked=0 diverted=3 forming=0"
 
     for request in ["START 2", "ADVANCE 1"] { expect ask(request) == "OK 0" }
-    expect report_line(2) == "2 running lumps=14 bottles=10 diverted=3 forming=1"
+    expect report_line(2)
+      == "2 running lumps=14 bottles=10 slumped=0 cracked=0 diverted=3 forming=1"
 
     // A pass takes 527 degrees, so the last three sections still hold their lumps from before.
-    expect report_line(7) == "total lumps=84 bottles=72 diverted=3 forming=9"
+    expect report_line(7) == "total lumps=84 bottles=72 slumped=0 cracked=0 diverted=3 forming=9"
+  })
+}
+
+test "REPORT and HEAT show which sections slump or crack their bottles" {
+  with_server(() => {
+    expect ask("HEAT").lines()[1] == "1 blank_mold_c=450 blow_mold_c=450"
+
+    // Section 2 blows late, and section 3 keeps its glass too long in both molds.
+    for request in [
+      "SET 2.blow_head.on=20",
+      "SET 3.plunger.on=70 3.blank_mold.off=196 3.arm.on=211",
+      "SET 3.blow_mold.off=145 3.takeout.on=160 3.takeout.off=184",
+      "ADVANCE 5",
+    ] {
+      expect ask(request) == "OK 0"
+    }
+
+    expect report_line(1) == "1 running lumps=5 bottles=4 slumped=0 cracked=0 diverted=0 forming=1"
+    expect report_line(2) == "2 running lumps=5 bottles=0 slumped=4 cracked=0 diverted=0 forming=1"
+    expect report_line(3) == "3 running lumps=5 bottles=0 slumped=0 cracked=3 diverted=0 forming=2"
+
+    heat = ask("HEAT")
+    expect heat.lines()[2].contains(" last=slumped ") and heat.lines()[3].contains(" last=cracked ")
   })
 }
 

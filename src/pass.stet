@@ -4,8 +4,9 @@
 // the blow side is still at work on one lump when the blank side starts the next. If those two have
 // different timings, they can collide even though each timing is sound.
 import ./cycle { Span, Speed, ticks_per_cycle }
+import ./heat { Contact }
 import ./mechanisms { Clearance, Mechanism, Motion, away, clearances }
-import ./timing { Timing }
+import ./timing { Timing, off, on }
 
 // `caught_at` is a position of the machine's shared cycle. `top_speed` is the most that the machine
 // may run at until the pass is over, so no stroke can outlast its span.
@@ -18,6 +19,23 @@ pub fn Pass.span(self, motion: Motion) -> Span {
 
 pub fn Pass.is_over(self, position: Int) -> Bool {
   Mechanism.all.all(mechanism => @span(away(mechanism)).end <= position)
+}
+
+// The positions from `start` up to `end`, in which one thing is drawing heat from the glass.
+pub data Stage { contact: Contact, start: Int, end: Int }
+
+// Glass only loses much heat to a mold once it's pressed or blown against it.
+pub fn Pass.stages(self) -> [Stage; 4] {
+  pressed = @caught_at + @timing.position(on(:plunger))
+  released = @caught_at + @timing.position(off(:blank_mold))
+  blown = @caught_at + @timing.position(on(:blow_head))
+  formed = @caught_at + @timing.position(off(:blow_mold))
+  [
+    Stage { contact: :air, start: @caught_at, end: pressed },
+    Stage { contact: :blank_mold, start: pressed, end: released },
+    Stage { contact: :air, start: released, end: blown },
+    Stage { contact: :blow_mold, start: blown, end: formed },
+  ]
 }
 
 // Whether the earlier pass has left each shared space before this one needs it. It wouldn't be

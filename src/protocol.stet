@@ -14,6 +14,7 @@ pub type Command =
   | limit
   | status
   | report
+  | heat
   | check(List<Edit>)
   | set(List<Edit>)
   | stop(section: Size)
@@ -35,6 +36,7 @@ const forms: List<Text> = [
   "LIMIT",
   "STATUS",
   "REPORT",
+  "HEAT",
   "CHECK setting=value ...",
   "SET setting=value ...",
   "STOP section",
@@ -53,6 +55,7 @@ pub fn parse(line: [u8], sections: SectionCount) -> Command {
     ["limit"] => :limit
     ["status"] => :status
     ["report"] => :report
+    ["heat"] => :heat
     ["check", _, ..] => :check(words[1..].map(word => parse_edit(word, sections)))
     ["set", _, ..] => :set(words[1..].map(word => parse_edit(word, sections)))
     ["stop", section] => :stop(parse_section(section, sections))

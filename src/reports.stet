@@ -1,5 +1,6 @@
 // Words what the server tells an engineer.
 import ./cycle
+import ./heat { Glass }
 import ./machine { Machine }
 import ./mechanisms { Clearance, Mechanism, Motion, clearances }
 import ./section { Section }
@@ -52,10 +53,38 @@ fn counts(sections: [Section]) -> Text {
   [
     "lumps={sections.sum(section => section.tally.offered)}",
     "bottles={sections.sum(section => section.tally.bottles)}",
+    "slumped={sections.sum(section => section.tally.slumped)}",
+    "cracked={sections.sum(section => section.tally.cracked)}",
     "diverted={sections.sum(section => section.tally.diverted)}",
     "forming={sections.sum(section => section.lumps.size)}",
   ].join(" ")
 }
+
+// Each section's molds, and the last lump that it formed, if there is one.
+pub fn temperatures(sections: [Section]) -> List<Text> {
+  var lines = List<Text>()
+  for at, section in sections {
+    blank = section.molds.blank_celsius.to_fixed(0)
+    var line = "{at + 1} blank_mold_c={blank} blow_mold_c={section.molds.blow_celsius.to_fixed(0)}"
+    if section.last_formed is some(glass) { line.add(" {heat_drawn(glass)}") }
+    lines.push(line)
+  }
+
+  lines
+}
+
+fn heat_drawn(glass: Glass) -> Text {
+  [
+    "last={glass.outcome().name}",
+    "parison_c={glass.parison_celsius.to_fixed(0)}",
+    "bottle_c={glass.celsius.to_fixed(0)}",
+    "blank_kj={kilojoules(glass.blank_joules)}",
+    "blow_kj={kilojoules(glass.blow_joules)}",
+    "air_kj={kilojoules(glass.air_joules)}",
+  ].join(" ")
+}
+
+fn kilojoules(joules: F64) -> Text { (joules / 1_000.0).to_fixed(1) }
 
 pub fn refusal(reason: Refusal) -> Text {
   section = "section={reason.section + 1}"

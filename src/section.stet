@@ -1,22 +1,41 @@
 // One section at work: the lumps that it holds, and what became of the others.
 import ./cycle { Speed }
+import ./heat { Glass, Molds, Outcome }
 import ./pass { Pass, are_apart }
 
 // `offered` counts the lumps that were cut in this section's turn.
-pub data Tally { offered: Int = 0, diverted: Int = 0, bottles: Int = 0 }
+pub data Tally {
+  offered: Int = 0,
+  diverted: Int = 0,
+  bottles: Int = 0,
+  slumped: Int = 0,
+  cracked: Int = 0,
+}
 
-pub data Lump { pass: Pass }
+pub spec fn Tally.formed(self) -> Int { @bottles + @slumped + @cracked }
+
+fn Tally.count(edit self, outcome: Outcome) {
+  match outcome {
+    :bottle => @bottles += 1
+    :slumped => @slumped += 1
+    :cracked => @cracked += 1
+  }
+}
+
+pub data Lump { pass: Pass, glass: Glass = Glass {} }
 
 pub type Section {
   pub readonly is_running: Bool = true,
   pub readonly lumps: List<Lump> = [],  // The oldest comes first.
   pub readonly tally: Tally = Tally {},
+  pub readonly molds: Molds = Molds {},
+  pub readonly last_formed: Glass? = none,
 }
   // **No collisions.** This holds between any two lumps, whatever their timings, and within each.
   claim are_all_apart(@lumps)
 
   // **Every lump counts once.**
-  claim @tally.offered == @tally.diverted + @tally.bottles + @lumps.size
+  claim @tally.offered == @tally.diverted + @tally.formed() + @lumps.size
 
   // **A stopped section never receives glass.**
   claim every method {
@@ -30,7 +49,7 @@ spec fn are_all_apart(lumps: [Lump]) -> Bool {
 }
 
 // How many lumps it has ever caught.
-pub spec fn Section.received(self) -> Int { @tally.bottles + @lumps.size }
+pub spec fn Section.received(self) -> Int { @tally.formed() + @lumps.size }
 
 pub spec fn Section.allows(self, speed: Speed) -> Bool {
   every lump in @lumps { speed <= lump.pass.top_speed }
@@ -59,11 +78,26 @@ pub fn Section.offer(edit self, new_pass: Pass) {
   }
 }
 
+// Lets heat flow while the cycle turns from one position to another.
+pub fn Section.draw_heat(edit self, from: Int, to: Int, speed: Speed) {
+  for edit lump in @lumps {
+    for stage in lump.pass.stages() {
+      distance = min(stage.end, to) - max(stage.start, from)
+      if distance > 0 {
+        lump.glass.cool(stage.contact, cycle.time_for(distance, speed), edit @molds)
+      }
+    }
+  }
+
+  @molds.cool(cycle.time_for(to - from, speed))
+}
+
 // Counts the lumps whose passes are over.
 pub fn Section.finish(edit self, position: Int) {
   while @lumps.first() is some(lump) and lump.pass.is_over(position) {
-    _ = @lumps.remove(0)
-    @tally.bottles += 1
+    glass = @lumps.remove(0).glass
+    @tally.count(glass.outcome())
+    @last_formed = glass
   }
 }
 

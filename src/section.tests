@@ -13,6 +13,7 @@ fn Section.take_turn(
   expect angles.fault(speed) is none
 
   caught_at = cycle_number * ticks_per_cycle
+  @draw_heat(caught_at - ticks_per_cycle, caught_at, speed)
   @finish(caught_at)
   @offer(Pass { caught_at, timing: angles, top_speed: speed })
 }
@@ -44,7 +45,8 @@ test "one lump goes by if the new timing would run into the old" {
   section.take_turn(0, [(off(:arm), 335), (on(:blow_head), 10), (on(:blank_mold), 5)])
   for cycle_number in 1..5 { section.take_turn(cycle_number) }
 
-  expect section.tally == Tally { offered: 5, diverted: 1, bottles: 2 }
+  // The first lump slumps, because that timing blows it late.
+  expect section.tally == Tally { offered: 5, diverted: 1, bottles: 1, slumped: 1 }
 }
 
 test "the lumps in a section speed up only if their own timing allows it" {
