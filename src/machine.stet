@@ -50,6 +50,10 @@ pub fn Machine.set_running(edit self, section: Size, is_running: Bool) {
 
 pub fn Machine.cycles(self) -> Int { @cuts / @sections.size }
 
+pub fn Machine.time_between_cuts(self) -> Duration {
+  cycle.time_for(ticks_per_cycle, @speed) / @sections.size
+}
+
 // Where the shared cycle stands at a cut.
 fn position_of(cut: Int, sections: Int) -> Int { cut * ticks_per_cycle / sections }
 

@@ -1,4 +1,4 @@
-// bottler --listen HOST:PORT [--sections N]
+// bottler --listen HOST:PORT [--sections N] [--manual]
 //
 // A simulated glass bottle machine, which engineers adjust over TCP. README.md has the protocol.
 import cli
@@ -7,6 +7,7 @@ import shared_state
 import tasks
 import server/listener
 import ./commands { Shared }
+import ./drive
 import ./machine { Machine }
 import ./setup { SectionCount }
 import ./talk
@@ -14,6 +15,7 @@ import ./talk
 data Options is cli.Cli {
   listen: net.Address,         // where engineers connect
   sections: SectionCount = 6,  // how many sections the machine has
+  manual: Bool,                // run only on ADVANCE, and not by the clock
 }
 
 // The exit code is 2 for a bad option, and 1 for any other failure.
@@ -28,6 +30,7 @@ fn main() {
       port => Console.line("listening on {address.line_with_port(port)}"),
       connection => talk.handle_connection(edit connection, options.sections),
       talk.send_goodbye,
+      background: () => if not options.manual { drive.run() },
     )
     if not has_listened { tasks.quit(1) }
   }

@@ -1,11 +1,17 @@
 // These tests run the real main on a simulated network and clock.
+import sim
 import tasks
-import server/scenarios { checkpoint, send_sigterm, write_bytes }
+import server/scenarios { checkpoint, send_sigterm, wait, write_bytes }
 
 with scenarios
 
+// Here the machine only moves on ADVANCE, so that a test knows just where it is.
 fn with_server(scenario: fn()) {
-  scenarios.run(main, settings: ["--listen", "127.0.0.1:8090"], scenario)
+  scenarios.run(main, settings: ["--listen", "127.0.0.1:8090", "--manual"], scenario)
+}
+
+fn with_live_server(scenario: fn()) {
+  scenarios.run(main, settings: ["--listen", "127.0.0.1:8090", "--sections", "2"], scenario)
 }
 
 // Sends a request on the named connection, which stays open, and returns the reply.
@@ -88,7 +94,7 @@ test "of two changes at once that are only safe apart, exactly one is made" {
   })
 }
 
-// A line of REPORT. The seventh is the total.
+// A line of REPORT. The total comes after the last section.
 fn report_line(number: Int) -> Text { ask("REPORT").lines()[number] }
 
 test "STOP keeps glass from a section until START, and REPORT accounts for every lump" {
@@ -145,6 +151,46 @@ test "STATUS shows the speed that's set, and the one that the machine has reache
   })
 }
 
+test "the machine runs by the clock, at the speed that's set" {
+  with_live_server(() => {
+    wait(61s)
+    expect ask("STATUS") == "OK 1\nspeed=10.0 set_speed=10.0 sections=2 cycles=10 lumps=20"
+
+    // The next cut is still at 63 s, and then there's one every 6 s.
+    expect ask("SET speed=5") == "OK 0"
+    wait(64s)
+    expect ask("STATUS") == "OK 1\nspeed=5.0 set_speed=5.0 sections=2 cycles=15 lumps=31"
+  })
+}
+
+test "with --manual, time doesn't move the machine" {
+  with_server(() => {
+    wait(1m)
+    expect ask("STATUS").ends_with(" lumps=0")
+  })
+}
+
+test "clients that act at once on a live machine lose none of each other's work" {
+  with_live_server(() => {
+    expect ask("STOP 1") == "OK 0"
+    wait(2500ms)  // The clock's first cut comes among these requests.
+    requests = [
+      "ADVANCE 3\nADVANCE 1",
+      "SET 2.arm.on=205\nADVANCE 2",
+      "SET 2.arm.off=280\nADVANCE 4",
+    ]
+    _ = simulate(only: [], () => tasks.map(requests, request => {
+      wait(Sim.below(3) * 250ms)
+      expect send(request, request) == "OK 0\nOK 0"
+    }))
+
+    wait(1s)
+    expect arm_of(2) == "arm on=205.0 off=280.0"
+    expect report_line(1)
+      == "1 stopped lumps=11 bottles=0 slumped=0 cracked=0 diverted=11 forming=0"
+  })
+}
+
 test "a command may be in any case, and one that's misused keeps the connection" {
   with_server(() => {
     expect ask("MECHANISMS please") == "ERR usage MECHANISMS"
@@ -168,8 +214,8 @@ test "a line that's too long closes the connection" {
   })
 }
 
-test "a shutdown doesn't wait for an idle client" {
-  with_server(() => {
+test "a shutdown doesn't wait for an idle client, or for the next cut" {
+  with_live_server(() => {
     expect ask("MECHANISMS").starts_with("OK")
     since = checkpoint()
     send_sigterm()
