@@ -1,0 +1,220 @@
+// Makes random changes to a running machine, and then replays what it did against a stopwatch.
+//
+// The proofs reason in angles. This model works in seconds, from the travel times and the speeds
+// that the machine really ran at, and it has its own list of what can hit what.
+import random
+import ./cycle { Speed, Tenths }
+import ./machine { Machine }
+import ./mechanisms { Mechanism }
+import ./setup { Edit }
+import ./timing { Event, Timing, off, on }
+
+const sections = 3
+
+// ## Random changes
+
+// A section's events in their usual order, each with how long to leave before the next.
+const process: List<(Event, Int)> = [
+  (on(:blank_mold), 250),
+  (on(:funnel), 200),
+  (off(:funnel), 200),
+  (on(:baffle), 200),
+  (on(:plunger), 300),
+  (off(:plunger), 200),
+  (off(:baffle), 0),
+  (off(:blank_mold), 250),
+  (on(:arm), 650),
+  (on(:blow_mold), 250),
+  (off(:arm), 500),
+  (on(:blow_head), 150),
+  (off(:blow_head), 150),
+  (off(:blow_mold), 250),
+  (on(:takeout), 400),
+  (off(:takeout), 450),
+]
+
+fn random_speed(edit rng: random.Rng) -> Speed { Tenths.units(10 + rng.below(190)) }
+
+// A whole new timing. Half of its gaps have no room to spare at this speed.
+fn random_timing(edit rng: random.Rng, section: Size, speed: Speed) -> List<Edit> {
+  var edits = List<Edit>(), tenths = 0
+  slack = 1 + rng.below(900)
+  for (event, gap_ms) in process {
+    if rng.below(2) == 0 { tenths += rng.below(slack) }
+    edits.push(:angle(:section(section), event, Tenths.units(tenths % 3_600)))
+    tenths += (gap_ms * speed.units * 6).ceil_div(1_000)
+  }
+
+  edits
+}
+
+fn random_angle(edit rng: random.Rng, section: Size) -> Edit {
+  :angle(:section(section), process[rng.below(process.size)].0, Tenths.units(rng.below(3_600)))
+}
+
+fn random_change(edit rng: random.Rng, machine: Machine) -> List<Edit> {
+  section = rng.below(sections)
+  speed = random_speed(edit rng)
+  match rng.below(5) {
+    0 => [:speed(speed)]
+    1 => [:speed(machine.setup.limit().speed)]
+    2 => random_timing(edit rng, section, machine.setup.speed)
+    3 => [random_angle(edit rng, section)]
+    else => {
+      var edits: List<Edit> = [:speed(speed)]
+      for each_section in 0..sections { edits.append(random_timing(edit rng, each_section, speed)) }
+      edits
+    }
+  }
+}
+
+// ## What happened
+
+data Catch { section: Int, cut: Int, timing: Timing }
+
+// `seconds` has the time of each cut. `slowed_cuts` counts those after which the machine was held
+// below its set speed, and `pauses` the lumps that a running section let go by.
+data Run {
+  machine: Machine,
+  seconds: List<F64>,
+  catches: List<Catch> = [],
+  slowed_cuts: Int = 0,
+  pauses: Int = 0,
+}
+
+fn Run.step(edit self) {
+  before = copy @machine
+  @machine.step()
+  @seconds.push(@seconds[before.cuts] + 600.0 / F64(before.speed.units * sections))
+  if @machine.speed != @machine.setup.speed { @slowed_cuts += 1 }
+
+  for at, section in @machine.sections {
+    was = before.sections[at]
+    if was.is_running { @pauses += section.tally.diverted - was.tally.diverted }
+    if section.tally.offered - section.tally.diverted > was.tally.offered - was.tally.diverted {
+      expect was.is_running and at == before.cuts % sections
+      @catches.push(Catch { section: at, cut: @machine.cuts, timing: before.setup.timings[at] })
+    }
+  }
+}
+
+fn random_run(seed: Int) -> Run {
+  var rng = random.new(seed), run = Run { machine: Machine(sections), seconds: [0.0] }
+  for _ in 0..300 {
+    run.machine.change(random_change(edit rng, run.machine)) catch _ {}
+    run.machine.set_running(rng.below(sections), rng.below(20) != 0)
+    run.step()
+  }
+
+  for section in 0..sections { run.machine.set_running(section, false) }
+  for _ in 0..4 * sections { run.step() }
+  run
+}
+
+// ## The replay
+
+// When an event happened for a lump. The blank side and the arm start in the lump's own cycle, the
+// blow side starts after the arm, and each mechanism is switched off after it's switched on.
+fn Run.time_of(self, lump: Catch, event: Event) -> F64 {
+  var tenths = 0
+  if event.mechanism is :blow_mold | :blow_head | :takeout {
+    tenths = lump.timing.angle(on(:arm)).units
+  }
+
+  for next in [on(event.mechanism), event] {
+    var found = lump.timing.angle(next).units
+    while found < tenths { found += 3_600 }
+    tenths = found
+  }
+
+  cut = lump.cut + tenths / 1_200
+  @seconds[cut] + (@seconds[cut + 1] - @seconds[cut]) * F64(tenths % 1_200) / 1_200.0
+}
+
+// A mechanism's two strokes for one lump, in seconds.
+data Trip { leaves: F64, arrives: F64, turns_back: F64, is_home: F64 }
+
+fn Run.trip(self, lump: Catch, mechanism: Mechanism) -> Trip {
+  leaves = @time_of(lump, on(mechanism))
+  turns_back = @time_of(lump, off(mechanism))
+  Trip {
+    leaves,
+    arrives: leaves + F64(mechanism.advance_ms) / 1_000.0,
+    turns_back,
+    is_home: turns_back + F64(mechanism.retract_ms) / 1_000.0,
+  }
+}
+
+// The nanosecond allows for rounding in the sums of floats.
+fn is_done_by(done: F64, time: F64) -> Bool { done <= time + 1e-9 }
+
+fn Trip.holds_still_for(self, other: Trip) -> Bool {
+  is_done_by(@arrives, other.leaves) and is_done_by(other.is_home, @turns_back)
+}
+
+fn Trip.precedes(self, other: Trip) -> Bool { is_done_by(@is_home, other.leaves) }
+
+fn Run.is_safe(self, lump: Catch) -> Bool {
+  trips = Mechanism.all.map(mechanism => @trip(lump, mechanism))
+  [blank, funnel, baffle, plunger, arm, mold, head, takeout] = trips[..] else panic("there are 8")
+
+  trips.all(trip => is_done_by(trip.arrives, trip.turns_back))
+    and blank.holds_still_for(funnel)
+    and funnel.precedes(baffle)
+    and blank.holds_still_for(plunger)
+    and baffle.holds_still_for(plunger)
+    and [blank, funnel, baffle, plunger].all(trip => trip.precedes(arm))
+    and is_done_by(arm.arrives, mold.leaves)
+    and is_done_by(mold.arrives, arm.turns_back)
+    and arm.precedes(head)
+    and mold.holds_still_for(head)
+    and mold.precedes(takeout)
+}
+
+// Each side of a section has to be rid of one lump before the next comes to it.
+fn Run.makes_way(self, lump: Catch, next: Catch) -> Bool {
+  @trip(lump, :arm).precedes(@trip(next, :blank_mold))
+    and @trip(lump, :takeout).precedes(@trip(next, :arm))
+}
+
+test "whatever is changed while it runs, nothing collides and every lump is accounted for" {
+  run = random_run(each(0..100))
+  for at, section in run.machine.sections {
+    lumps = run.catches.filter(lump => lump.section == at)
+    for lump in lumps { expect run.is_safe(lump) }
+    for next in 1..lumps.size { expect run.makes_way(lumps[next - 1], lumps[next]) }
+
+    tally = section.tally
+    expect tally.bottles + tally.slumped + tally.cracked == lumps.size
+    expect lumps.size + tally.diverted == run.machine.cuts / sections
+  }
+}
+
+test "the random changes reach the hard cases" {
+  runs = List.filled_by(10, seed => random_run(seed))
+  expect runs.sum(run => run.slowed_cuts) > 100
+  expect runs.sum(run => run.pauses) > 50
+}
+
+test "a timing is accepted exactly when the stopwatch finds it safe" {
+  var rng = random.new(1), accepted = 0
+  for _ in 0..20_000 {
+    speed = random_speed(edit rng)
+    var edits = random_timing(edit rng, 0, speed)
+    for _ in 0..rng.below(3) { edits.push(random_angle(edit rng, 0)) }
+
+    var angles = timing.standard
+    for each_edit in edits {
+      if each_edit is :angle(_, event, angle) { angles.set(event, angle) }
+    }
+
+    seconds = List.filled_by(5 * sections, cut => F64(cut) * 600.0 / F64(speed.units * sections))
+    run = Run { machine: Machine(sections), seconds }
+    lump = Catch { section: 0, cut: 0, timing: angles }
+    is_safe = run.is_safe(lump) and run.makes_way(lump, Catch { ..lump, cut: sections })
+    expect (angles.fault(speed) is none) == is_safe
+    if is_safe { accepted += 1 }
+  }
+
+  expect 2_000 < accepted < 18_000
+}
