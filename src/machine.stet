@@ -34,6 +34,7 @@ pub fn Machine.new(sections: SectionCount) -> Machine {
 // A new timing starts with each section's next lump, and a new speed with the next cut.
 pub fn Machine.change(edit self, edits: [Edit]) {
   // **Whole changes.** One that's refused leaves no trace.
+  claim succeeds == (old @setup).accepts(edits)
   claim if fails { identical(self, old self) }
   claim if succeeds { @setup == (old @setup).changed(edits) }
 

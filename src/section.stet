@@ -94,6 +94,11 @@ pub fn Section.draw_heat(edit self, from: Int, to: Int, speed: Speed) {
 
 // Counts the lumps whose passes are over.
 pub fn Section.finish(edit self, position: Int) {
+  // A lump stays in the section until all of its mechanisms are home.
+  claim every lump in old @lumps {
+    lump.pass.is_over(position) or @lumps.any(kept => kept.pass == lump.pass)
+  }
+
   while @lumps.first() is some(lump) and lump.pass.is_over(position) {
     glass = @lumps.remove(0).glass
     @tally.count(glass.outcome())
@@ -103,6 +108,13 @@ pub fn Section.finish(edit self, position: Int) {
 
 // Lets the lumps that it holds run at a higher speed, if they'd all stay clear.
 pub fn Section.allow_speed(edit self, speed: Speed) {
+  // A top speed is never lowered, since a stroke that began at that speed may be under way.
+  claim @lumps.size == old @lumps.size and every at, lump in old @lumps {
+    @lumps[at].pass.top_speed >= lump.pass.top_speed
+      and @lumps[at].pass.timing == lump.pass.timing
+      and @lumps[at].pass.caught_at == lump.pass.caught_at
+  }
+
   if @lumps.all(lump => lump.pass.top_speed >= speed) { return }
 
   faster = @lumps.map(lump => Lump {

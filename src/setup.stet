@@ -25,15 +25,18 @@ pub type Edit = speed(Speed) | angle(Scope, Event, Angle)
 
 pub data Refusal { section: Size, fault: Fault }
 
+pub spec fn Setup.accepts(self, edits: [Edit]) -> Bool {
+  every section, timing in @timings {
+    edited_timing(timing, section, edits).is_sound(edited_speed(@speed, edits))
+  }
+}
+
 // Returns the setup that a change leads to. Only that end result has to be sound, so one edit may
 // make room for another. If two edits set the same thing, the later one wins.
 pub fn Setup.changed(self, edits: [Edit]) -> Setup fails Refusal {
   // **Whole changes.** A change is accepted exactly when it leaves every section sound, and then
   // all of it is made.
-  claim succeeds == every section, timing in @timings {
-    edited_timing(timing, section, edits).is_sound(edited_speed(@speed, edits))
-  }
-
+  claim succeeds == @accepts(edits)
   claim if succeeds {
     result.speed == edited_speed(@speed, edits)
       and result.timings.size == @timings.size

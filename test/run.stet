@@ -1,23 +1,81 @@
-// Checks the built server, for what a simulation can't show: real sockets and many clients.
+// Checks the built server, for what a simulation can't show: real sockets, the real clock, and the
+// largest requests from many clients.
+//
+// It's run in an empty folder, with the program's path in PROGRAM and a free port in PORT.
 import exec
 import net
 import settings
+import tasks
 import unix
+import server/listener
+
+const sections = 12
+const clients = 100
+
+// Sends one request on a new connection, and returns the lines after its OK.
+fn ask(port: net.Port, request: Str) -> List<Text> {
+  socket = net.connect("127.0.0.1", port)
+  var connection = listener.wrap_outgoing(socket.id(), 60s)
+  connection.send("{request}\n")
+  first = connection.read_line(1_000).utf8_lossy()
+  count = first.strip_prefix("OK ")?.to_int() else panic("a request was refused: {first}")
+
+  var lines = List<Text>()
+  for _ in 0..count { lines.push(connection.read_line(1_000).utf8_lossy()) }
+  lines
+}
+
+// The number after `name=` in a line.
+fn field(line: Str, name: Str) -> Int {
+  word = line.words().first_where(word => word.starts_with("{name}=")) else panic("no {name}")
+  word[name.size + 1..].to_int() else panic("{name} isn't a number")
+}
+
+// A change that names every angle of every section, and then fills the longest line allowed.
+fn largest_change(port: net.Port) -> Text {
+  var change: Text = "SET"
+  for section in 1..=sections {
+    for line in ask(port, "TIMING {section}") {
+      [mechanism, on, off] = line.words().list()[..] else panic("a bad line: {line}")
+      change.add(" {section}.{mechanism}.{on} {section}.{mechanism}.{off}")
+    }
+  }
+
+  while change.size < 8_180 { change.add(" speed=11") }
+  change.pad_end(8_192)
+}
+
+fn check_clock(port: net.Port) {
+  _ = tasks.sleep(1200ms)
+  if field(ask(port, "STATUS")[0], "lumps") == 0 { panic("the machine isn't running") }
+}
+
+fn check_load(port: net.Port) {
+  change = largest_change(port)
+  _ = tasks.map_index(clients, client => {
+    section = client % sections + 1
+    for request in [change, "STOP {section}", "ADVANCE 1000", "START {section}", "LIMIT", "HEAT"] {
+      _ = ask(port, request)
+    }
+  })
+
+  for line in ask(port, "REPORT") {
+    ends = ["bottles", "slumped", "cracked", "diverted", "forming"].sum(name => field(line, name))
+    if field(line, "lumps") != ends { panic("the counts don't add up: {line}") }
+    if ends < clients * 1_000 { panic("an ADVANCE was lost: {line}") }
+  }
+}
 
 fn main() {
   program = Env.get("PROGRAM") else panic("PROGRAM isn't set")
   port = settings.port("PORT") else panic("PORT isn't set")
-  command = exec.any_program(program, ["--listen", "127.0.0.1:{port}"])
+  command = exec.any_program(program, ["--listen", "127.0.0.1:{port}", "--sections", "{sections}"])
   :started(server) = exec.start(command, exec.Start { output: :pipe, error: :inherit })
     else panic("the server didn't start")
   if Exec.stream(server, :output)?.next() is none { panic("the server didn't start") }
 
-  var clients = List<net.Conn>()
-  for _ in 0..100 { clients.push(net.connect("127.0.0.1", port)) }
-  for client in clients { client.add("MECHANISMS\n".bytes) }
-  for client in clients {
-    if not (client.next() else []).starts_with("OK 8\n") { panic("a client got no answer") }
-  }
+  check_clock(port)
+  check_load(port)
 
   // On Windows, :term is a kill.
   stopped = exec.stop(server, :term, 10s)
