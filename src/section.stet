@@ -129,8 +129,6 @@ fn are_all_clear(lumps: [Lump]) -> Bool {
   claim if result { are_all_apart(lumps) }
 
   for at, lump in lumps {
-    invariant are_all_apart(lumps[..at])
-
     if lump.pass.timing.collision(lump.pass.top_speed) is not none { return false }
     if not lumps[..at].all(earlier => lump.pass.can_follow(earlier.pass)) { return false }
     proof pass.clear_pass_is_apart_from_itself(lump.pass)

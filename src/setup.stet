@@ -76,7 +76,10 @@ pub fn Setup.limit(self) -> Limit {
   }
 
   prove every speed: Speed { are_sound(@timings, speed) == (speed <= allowed) } by {
+    // Every speed below `allowed` is sound too.
     slower_is_sound(@timings, speed, allowed)
+
+    // If one above it were sound, `refused` would be.
     slower_is_sound(@timings, refused, speed)
   }
 
@@ -92,6 +95,7 @@ proof fn slower_is_sound(timings: [Timing], slow: Speed, fast: Speed) {
 
   if slow <= fast and are_sound(timings, fast) {
     prove every each_timing in timings { each_timing.is_clear(slow) } by {
+      // Working order doesn't depend on the speed, so only collisions matter.
       timing.slower_is_clear(each_timing, slow, fast)
     }
   }
@@ -111,9 +115,7 @@ fn edited_speed(before: Speed, edits: [Edit]) -> Speed {
   claim result == (last_speed(edits) else before)
 
   var speed = before
-  for at, each_edit in edits {
-    invariant speed == (last_speed(edits[..at]) else before)
-
+  for each_edit in edits {
     if each_edit is :speed(wanted) { speed = wanted }
   }
 
@@ -126,11 +128,7 @@ fn edited_timing(before: Timing, section: Size, edits: [Edit]) -> Timing {
   }
 
   var edited = before
-  for at, each_edit in edits {
-    invariant every event: Event {
-      edited.angle(event) == (last_angle(edits[..at], section, event) else before.angle(event))
-    }
-
+  for each_edit in edits {
     :angle(scope, event, angle) = each_edit else continue
     if scope is :every_section or scope == :section(section) { edited.set(event, angle) }
   }
