@@ -1,5 +1,4 @@
 // The angles at which one section's mechanisms act, and whether they'd collide at a given speed.
-import arrays
 import ./cycle { Angle, Span, Speed, sweep, ticks, ticks_until }
 import ./mechanisms { Clearance, Mechanism, Motion, clearances }
 
@@ -17,19 +16,19 @@ data Angles { on: Angle, off: Angle }
 // not.
 pub type Timing { angles: [Angles; 8] }
 
-table standard_angles(mechanism: Mechanism) -> Angles {
-  :blank_mold => Angles { on: 0, off: 178 }
-  :funnel     => Angles { on: 22, off: 40 }
-  :baffle     => Angles { on: 58, off: 178 }
-  :plunger    => Angles { on: 76, off: 160 }
-  :arm        => Angles { on: 200, off: 274 }
-  :blow_mold  => Angles { on: 252, off: 74 }
-  :blow_head  => Angles { on: 316, off: 60 }
-  :takeout    => Angles { on: 96, off: 140 }
+// What every section starts with, in the order of Mechanism's cases.
+pub const standard: Timing = Timing {
+  angles: [
+    Angles { on: 0, off: 178 },    // blank_mold
+    Angles { on: 22, off: 40 },    // funnel
+    Angles { on: 58, off: 178 },   // baffle
+    Angles { on: 76, off: 160 },   // plunger
+    Angles { on: 200, off: 274 },  // arm
+    Angles { on: 252, off: 74 },   // blow_mold
+    Angles { on: 316, off: 60 },   // blow_head
+    Angles { on: 96, off: 140 },   // takeout
+  ],
 }
-
-// What every section starts with.
-pub const standard: Timing = Timing { angles: arrays.map(Mechanism.all, standard_angles) }
 
 pub fn Timing.angle(self, event: Event) -> Angle {
   angles = @angles[Int(event.mechanism)]
