@@ -21,3 +21,16 @@ SPEC.md is a brief, so these were decided without the owner.
 5. Every lump becomes one bottle, one reject or one diverted lump. None is lost or counted twice.
 6. Glass that's left too hot is reported as slumped, and glass that's chilled too far as cracked,
    under the section that formed it.
+
+## Other rules
+- Two motions that only touch, with one ending as the other starts, don't collide.
+- Only the end result of a change is checked. If it sets something twice, the later value wins.
+- A stopped section's timing is still checked, and still counts toward the fastest speed.
+- If a change has several faults, the lowest section's is named, and there a collision comes first.
+- The blank side's events and `arm.on` have to come before 360°, when the next lump arrives.
+- The fastest speed only considers collisions. Bottles may slump well below it.
+- A lump that's harmed twice counts under the first harm.
+- A lump is counted at the first cut after all of its mechanisms are home.
+- Every section starts out running, with empty molds at 450 °C.
+- Stopping a stopped section, or starting a running one, succeeds and does nothing.
+- A blank line isn't a command, so it closes the connection. So do 30 minutes of silence.

@@ -1,2 +1,121 @@
 # Glass bottle forming machine
-A simulated bottle machine, which engineers adjust over TCP. SPEC.md describes it.
+A simulated machine that forms perfume bottles, and a TCP server through which engineers adjust it
+while it runs. A change that would make two mechanisms collide is refused whole. The machine tracks
+the heat drawn from each lump of glass, and reports slumped and cracked bottles by section.
+
+    stet build
+    tmp/main --listen 127.0.0.1:7000
+
+It has 6 sections, or 1 to 12 with `--sections`. It runs in real time, or with `--manual` only when
+it's told to ADVANCE. Anyone who can reach the address can change it, and nothing is saved.
+
+## A session
+Start it with `--manual --sections 2`, and connect with a client such as `nc 127.0.0.1 7000`. Type
+the lines that are marked `>`, without the mark.
+
+    > LIMIT
+    OK 2
+    fastest=13.3
+    beyond: collision section=1 at=252.0 arm.advance blow_mold
+    > SET speed=11 2.arm.on=190
+    ERR collision section=2 at=190.0 arm blank_mold
+    > SET 1.blow_head.on=10 1.arm.off=335
+    ERR collision section=1 at=0.0 arm blank_mold
+    > SET speed=11 2.blow_head.on=0
+    OK 0
+    > ADVANCE 50
+    OK 0
+    > REPORT
+    OK 3
+    1 running lumps=50 bottles=49 slumped=0 cracked=0 diverted=0 forming=1
+    2 running lumps=50 bottles=0 slumped=48 cracked=0 diverted=0 forming=2
+    total lumps=100 bottles=49 slumped=48 cracked=0 diverted=0 forming=3
+    > HEAT
+    OK 2
+    1 blank_mold_c=432 blow_mold_c=475 last=bottle parison_c=973 bottle_c=761 blank_kj=22.7 blow_kj=26.0 air_kj=9.6
+    2 blank_mold_c=427 blow_mold_c=393 last=slumped parison_c=973 bottle_c=787 blank_kj=22.8 blow_kj=20.3 air_kj=11.4
+
+The second SET is refused because the arm would still be swinging back past 360°, as the next cycle
+begins. The third is safe, but section 2 now blows too late to cool its bottles.
+
+## The machine
+A shear cuts one lump for each section in every cycle, and the sections take turns at even steps. A
+section's angles count from its own turn, so all of them can use the same numbers.
+
+Each mechanism advances at its `on` angle and retracts at its `off` angle. A stroke takes a fixed
+time, so it covers more degrees as the speed goes up. They start with these angles, at 10 cycles a
+minute:
+
+| Mechanism | What it does | on | off | Must not overlap |
+|-|-|-:|-:|-|
+| `blank_mold` | closes, to shape a thick first form, the parison | 0 | 178 | |
+| `funnel` | tips in the lump that it caught at 0° | 22 | 40 | the blank mold's closing, the baffle |
+| `baffle` | caps the blank mold | 58 | 178 | |
+| `plunger` | presses the glass | 76 | 160 | the baffle's strokes, the blank mold's opening |
+| `arm` | swings the parison to the blow mold | 200 | 274 | any other but the blow mold |
+| `blow_mold` | closes around the parison | 252 | 74 | the arm's advance, and as it closes, the arm's return |
+| `blow_head` | blows the bottle | 316 | 60 | the blow mold's strokes |
+| `takeout` | carries the bottle away | 96 | 140 | the blow mold, the blow head |
+
+A mechanism also has to finish one stroke before it starts the other. And each lump's steps have to
+be in working order, which may run on into the next cycle once the arm has started:
+
+    blank_mold.on, funnel.on, funnel.off, baffle.on, plunger.on, plunger.off,
+    baffle.off and blank_mold.off (either may be first), arm.on, blow_mold.on, arm.off,
+    blow_head.on, blow_head.off, blow_mold.off, takeout.on, takeout.off
+
+**Live changes.** A lump keeps the timing that it was caught with. If the new timing would run into
+a lump that has the old one, the section diverts lumps until that one is out of the way. A new speed
+starts at the next cut, but a higher one waits for any lumps whose old timing can't take it.
+
+**Heat.** Glass is cut at 1,150 °C. It loses heat to the blank mold from `plunger.on` to
+`blank_mold.off`, to the blow mold from `blow_head.on` to `blow_mold.off`, and otherwise to the air.
+It has to leave the blank mold at 880 to 1,010 °C and the blow mold at 650 to 780 °C. Hotter glass
+slumps, and colder glass cracks. The glass warms the molds, so a section that has been stopped for
+long cracks its first bottles.
+
+## The protocol
+A request is one line of words, in any case, of up to 8,192 bytes. The reply is `OK n` and then n
+lines, or one `ERR` line. Sections count from 1.
+
+| Request | What it does |
+|-|-|
+| `SET setting=value ...` | Makes all of the changes, or none. A setting is `speed` (1 to 60 cycles a minute), or an angle (0 to 359.9) such as `3.arm.on` or `all.plunger.off`. Values may have one decimal place |
+| `CHECK setting=value ...` | Answers as SET would, and changes nothing |
+| `STOP section`, `START section` | A stopped section finishes the glass that it has, and its lumps are diverted |
+| `ADVANCE cycles` | Runs 1 to 1,000 cycles at once |
+| `LIMIT` | The fastest speed at which nothing collides, and what would collide beyond it |
+| `REPORT` | What became of each section's lumps. Those that are `forming` are still in it |
+| `HEAT` | Each section's mold temperatures, and the heat drawn from its last lump |
+| `STATUS` | The speed now, the speed that's set, and how far the machine has run |
+| `TIMING section` | Its angles |
+| `CLEARANCES section` | The time to spare between motions at the set speed, tightest first |
+| `MECHANISMS` | How long each stroke takes |
+
+| Error | What it means |
+|-|-|
+| `ERR collision section=N at=ANGLE A B` | A and B would meet there. `arm.advance` is one stroke, and `arm` is all its time away from home |
+| `ERR order section=N A after B` | Nothing would collide, but A has to come before B |
+| `ERR bad WHAT` | A `section`, `setting`, `angle`, `speed` or number of `cycles` isn't valid |
+| `ERR usage FORM` | The command has too many or too few words |
+| `ERR unknown`, `ERR too_long`, `ERR full` | The line isn't a command, it's too long, or the server has no room. The connection is closed |
+
+## What's proved
+These are about the machine's own code, for calls that return. "Collide" means by the table above.
+- A change is accepted exactly when it leaves every section in working order, with no collision at
+  any angle, including across 360°. Then all of it is made, and otherwise nothing changes.
+- The timing is allowed at every speed up to the fastest that's reported, and at none above it.
+- The motions planned for the lumps that a section holds never collide, even if their timings
+  differ. The machine never runs faster than any of those plans was checked for.
+- A running section only diverts a lump that can't follow one that it holds. With the same timing,
+  it can always follow a cycle later, whatever the change in speed.
+- A stopped section never catches a lump.
+- Every lump that's cut is counted once, as a bottle, slumped, cracked, diverted or still forming.
+
+## What's only tested
+- That those plans, which are in angles, keep the mechanisms apart in seconds while the speed
+  changes. Random live changes are replayed against a stopwatch model that has its own rules, which
+  also checks the tables of clearances and working order.
+- All of the heat, including which lumps slump or crack.
+- That the sections take turns, and that the machine keeps time with the clock.
+- Reading requests and wording replies, the margins in CLEARANCES, and many clients at once.
