@@ -6,10 +6,8 @@ import random
 import ./cycle { Speed, Tenths }
 import ./machine { Machine }
 import ./mechanisms { Mechanism }
-import ./setup { Edit }
+import ./setup { Edit, SectionCount }
 import ./timing { Event, Timing, off, on }
-
-const sections = 3
 
 // ## Random changes
 
@@ -53,6 +51,7 @@ fn random_angle(edit rng: random.Rng, section: Size) -> Edit {
 }
 
 fn random_change(edit rng: random.Rng, machine: Machine) -> List<Edit> {
+  sections = machine.sections.size
   section = rng.below(sections)
   speed = random_speed(edit rng)
   match rng.below(5) {
@@ -83,6 +82,7 @@ data Run {
 }
 
 fn Run.step(edit self) {
+  sections = @machine.sections.size
   before = copy @machine
   @machine.step()
   @seconds.push(@seconds[before.cuts] + 600.0 / F64(before.speed.units * sections))
@@ -98,9 +98,9 @@ fn Run.step(edit self) {
   }
 }
 
-fn random_run(seed: Int) -> Run {
+fn random_run(sections: SectionCount, seed: Int) -> Run {
   var rng = random.new(seed), run = Run { machine: Machine(sections), seconds: [0.0] }
-  for _ in 0..300 {
+  for _ in 0..Int(1_200).round_up(sections) {
     run.machine.change(random_change(edit rng, run.machine)) catch _ {}
     run.machine.set_running(rng.below(sections), rng.below(20) != 0)
     run.step()
@@ -127,8 +127,10 @@ fn Run.time_of(self, lump: Catch, event: Event) -> F64 {
     tenths = found
   }
 
-  cut = lump.cut + tenths / 1_200
-  @seconds[cut] + (@seconds[cut + 1] - @seconds[cut]) * F64(tenths % 1_200) / 1_200.0
+  // With 7 or 11 sections the cuts fall between ticks. The machine rounds them, and this doesn't.
+  scaled = tenths * @machine.sections.size
+  cut = lump.cut + scaled / 3_600
+  @seconds[cut] + (@seconds[cut + 1] - @seconds[cut]) * F64(scaled % 3_600) / 3_600.0
 }
 
 // A mechanism's two strokes for one lump, in seconds.
@@ -177,26 +179,39 @@ fn Run.makes_way(self, lump: Catch, next: Catch) -> Bool {
     and @trip(lump, :takeout).precedes(@trip(next, :arm))
 }
 
-test "whatever is changed while it runs, nothing collides and every lump is accounted for" {
-  run = random_run(each(0..100))
-  for at, section in run.machine.sections {
-    lumps = run.catches.filter(lump => lump.section == at)
-    for lump in lumps { expect run.is_safe(lump) }
-    for next in 1..lumps.size { expect run.makes_way(lumps[next - 1], lumps[next]) }
+fn Run.expect_safe_and_counted(self) {
+  for at, section in @machine.sections {
+    lumps = @catches.filter(lump => lump.section == at)
+    for lump in lumps { expect @is_safe(lump) }
+    for next in 1..lumps.size { expect @makes_way(lumps[next - 1], lumps[next]) }
 
     tally = section.tally
     expect tally.bottles + tally.slumped + tally.cracked == lumps.size
-    expect lumps.size + tally.diverted == run.machine.cuts / sections
+    expect lumps.size + tally.diverted == @machine.cycles()
   }
 }
 
+test "whatever is changed while it runs, nothing collides and every lump is accounted for" {
+  random_run(3, each(0..100)).expect_safe_and_counted()
+}
+
+test "the same holds for any number of sections" {
+  random_run(each(1..=12), each(100..110)).expect_safe_and_counted()
+}
+
+test "the same holds in more runs where the turns don't fall on whole angles" {
+  random_run(each(7, 11), each(0..30)).expect_safe_and_counted()
+}
+
 test "the random changes reach the hard cases" {
-  runs = List.filled_by(10, seed => random_run(seed))
+  sections = each(1, 3, 7, 11)
+  runs = List.filled_by(10, seed => random_run(sections, seed))
   expect runs.sum(run => run.slowed_cuts) > 100
   expect runs.sum(run => run.pauses) > 50
 }
 
 test "a timing is accepted exactly when the stopwatch finds it safe" {
+  sections = 3
   var rng = random.new(1), accepted = 0
   for _ in 0..20_000 {
     speed = random_speed(edit rng)
