@@ -10,6 +10,11 @@ fn with_server(scenario: fn()) {
   scenarios.run(main, settings: ["--listen", "127.0.0.1:8090", "--manual"], scenario)
 }
 
+fn with_sections(sections: Int, scenario: fn()) {
+  settings: List<Text> = ["--listen", "127.0.0.1:8090", "--manual", "--sections", "{sections}"]
+  scenarios.run(main, settings: settings, scenario)
+}
+
 fn with_live_server(scenario: fn()) {
   scenarios.run(main, settings: ["--listen", "127.0.0.1:8090", "--sections", "2"], scenario)
 }
@@ -20,6 +25,34 @@ fn send(connection: Str, request: Str) -> Text {
 }
 
 fn ask(request: Str) -> Text { send("engineer", request) }
+
+const readme: Str = embed "../README.md"
+
+fn readme_section(title: Str) -> List<Text> {
+  (_, some(rest)) = readme.cut_text("\n## {title}\n") else panic("README.md has no {title}")
+  rest.cut_text("\n## ").0.lines().map(line => copy line)
+}
+
+test "the session in README.md gets the replies that it shows" {
+  shown = readme_section("A session").filter_map(line => copy try line.strip_prefix("    "))
+  requests = shown.filter_map(line => copy try line.strip_prefix("> "))
+  expect not requests.is_empty()
+
+  with_sections(2, () => {
+    expect requests.map(request => "> {request}\n{ask(request)}").join("\n") == shown.join("\n")
+  })
+}
+
+test "each section starts with the angles in README.md's table" {
+  rows = readme_section("The machine").filter(line => line.starts_with("| `")).map(row => {
+    [_, name, _, on, off, ..] = row.split('|').list()[..] else panic("a short row: {row}")
+    "{name.trim().trim_chars("`")} on={on.trim()}.0 off={off.trim()}.0"
+  })
+
+  with_server(() => {
+    expect ask("TIMING {each(1, 6)}") == "OK 8\n{rows.join("\n")}"
+  })
+}
 
 test "MECHANISMS lists how long each stroke takes" {
   with_server(() => {
