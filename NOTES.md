@@ -32,5 +32,7 @@ SPEC.md is a brief, so these were decided without the owner.
 - A lump that's harmed twice counts under the first harm.
 - A lump is counted at the first cut after all of its mechanisms are home.
 - Every section starts out running, with empty molds at 450 °C.
+- The molds are cooled once for each cut, so temperatures are less exact when cuts are far apart:
+  by about 3 °C at 10 seconds a cut.
 - Stopping a stopped section, or starting a running one, succeeds and does nothing.
 - A blank line isn't a command, so it closes the connection. So do 30 minutes of silence.

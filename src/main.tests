@@ -2,6 +2,7 @@
 import sim
 import tasks
 import server/scenarios { checkpoint, send_sigterm, wait, write_bytes }
+import ./thermometer { Contacts, Shift }
 
 with scenarios
 
@@ -165,6 +166,53 @@ test "REPORT and HEAT show which sections slump or crack their bottles" {
 
     heat = ask("HEAT")
     expect heat.lines()[2].contains(" last=slumped ") and heat.lines()[3].contains(" last=cracked ")
+  })
+}
+
+// The number after `name=` in a line.
+fn field(line: Str, name: Str) -> F64 {
+  word = line.words().first_where(word => word.starts_with("{name}=")) else panic("no {name}")
+  word[name.size + 1..].to_float() else panic("{name} isn't a number")
+}
+
+// HEAT rounds its figures. The machine also cools its molds just once for each cut, so it strays
+// from the model by more when the cuts are further apart.
+fn expect_readings(line: Str, shift: Shift, seconds_a_cut: F64) {
+  for (name, expected) in thermometer.readings(shift) {
+    allowed = if name.ends_with("_kj") {
+      0.05 + 0.04 * seconds_a_cut
+    } else {
+      0.5 + 0.6 * seconds_a_cut
+    }
+
+    expect (field(line, name) - expected).abs() <= allowed
+  }
+}
+
+test "HEAT's temperatures and kilojoules agree with a separate model" {
+  sections = each(1, 2, 7, 12)
+  speed = each(6, 10, 12)
+  with_sections(sections, () => {
+    for request in ["SET speed={speed}", "ADVANCE 20"] { expect ask(request) == "OK 0" }
+
+    shift = Shift { speed, cycles: 20, first_catch: 360 / sections }
+    expect_readings(ask("HEAT").lines()[1], shift, 60.0 / F64(speed * sections))
+  })
+}
+
+test "each line of HEAT follows its own section's timing" {
+  with_sections(12, () => {
+    change = "SET 3.plunger.on=90 3.blank_mold.off=182 3.blow_head.on=10 3.blow_mold.off=80"
+    for request in [change, "ADVANCE 20"] { expect ask(request) == "OK 0" }
+
+    heat = ask("HEAT")
+    contacts = Contacts { pressed: 90, released: 182, blown: 360 + 10, formed: 360 + 80 }
+    expect_readings(
+      heat.lines()[3],
+      Shift { speed: 10, cycles: 20, first_catch: 90, contacts },
+      0.5,
+    )
+    expect_readings(heat.lines()[4], Shift { speed: 10, cycles: 20, first_catch: 120 }, 0.5)
   })
 }
 
