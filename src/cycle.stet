@@ -14,6 +14,10 @@ pub type Speed = Tenths where 1 <= it <= 60
 pub const ticks_per_cycle = 3_600_000
 const ticks_per_tenth = 1_000
 
+// How many ticks the machine's shared cycle has turned since it started. A long run would overflow
+// an Int, so this has room for a whole cycle at each cut that an Int can count.
+pub type Position = i128 where 0 <= it <= 0x8000_0000_0000_0000 * ticks_per_cycle
+
 pub fn ticks(angle: Angle) -> Int { angle.units * ticks_per_tenth }
 
 // The angle that a position falls in, whichever cycle that's in.

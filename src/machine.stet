@@ -1,6 +1,6 @@
 // The whole machine. A shear cuts one lump for each section in every cycle, at even steps, and the
 // simulation moves from one cut to the next.
-import ./cycle { Speed, ticks_per_cycle }
+import ./cycle { Position, Speed, ticks_per_cycle }
 import ./pass { Pass }
 import ./section { Section }
 import ./setup { Edit, SectionCount, Setup }
@@ -56,10 +56,19 @@ pub fn Machine.time_between_cuts(self) -> Duration {
 }
 
 // Where the shared cycle stands at a cut.
-fn position_of(cut: Int, sections: Int) -> Int { cut * ticks_per_cycle / sections }
+fn position_of(cut: Int, sections: SectionCount) -> Position {
+  require cut >= 0
+
+  i128(cut) * ticks_per_cycle / sections
+}
 
 // Turns to the next cut, and offers that lump to the section whose turn it is.
 pub fn Machine.step(edit self) {
+  require @cuts < Int.max_value()
+
+  // The clock calls this outside any request, where a panic would end the server.
+  claim never panics
+
   claim @cuts == old @cuts + 1
   claim every at, section in @sections { section.is_running == (old @sections)[at].is_running }
 

@@ -11,6 +11,12 @@ test "the sections take turns" {
   expect machine.cycles() == 1
 }
 
+test "the cycle's position doesn't overflow, however many cuts there have been" {
+  sections = each(1..=12)
+  cut = each(Int.max_value() / ticks_per_cycle + 1, Int.max_value())
+  expect position_of(cut, sections) - position_of(cut - sections, sections) == ticks_per_cycle
+}
+
 test "no lump is diverted in steady running, however many sections there are" {
   var machine = Machine(each(1..=12))
   machine.change([:speed(13.3)])

@@ -3,26 +3,29 @@
 // A lump keeps the timing that it was caught with, so a change never skips or repeats a stroke. But
 // the blow side is still at work on one lump when the blank side starts the next. If those two have
 // different timings, they can collide even though each timing is sound.
-import ./cycle { Span, Speed, ticks_per_cycle }
+import ./cycle { Position, Span, Speed, ticks_per_cycle }
 import ./heat { Contact }
 import ./mechanisms { Clearance, Mechanism, Motion, away, clearances }
 import ./timing { Timing, off, on }
 
-// `caught_at` is a position of the machine's shared cycle. `top_speed` is the most that the machine
-// may run at until the pass is over, so no stroke can outlast its span.
-pub data Pass { caught_at: Int, timing: Timing, top_speed: Speed }
+// `top_speed` is the most that the machine may run at until the pass is over, so no stroke can
+// outlast its span.
+pub data Pass { caught_at: Position, timing: Timing, top_speed: Speed }
 
-pub fn Pass.span(self, motion: Motion) -> Span {
-  Span { start, end } = @timing.span(motion, @top_speed)
-  Span { start: @caught_at + start, end: @caught_at + end }
-}
+// When a motion happens, counted from the catch.
+fn Pass.span(self, motion: Motion) -> Span { @timing.span(motion, @top_speed) }
 
-pub fn Pass.is_over(self, position: Int) -> Bool {
-  Mechanism.all.all(mechanism => @span(away(mechanism)).end <= position)
+fn Pass.start_of(self, motion: Motion) -> i128 { @caught_at + @span(motion).start }
+fn Pass.end_of(self, motion: Motion) -> i128 { @caught_at + @span(motion).end }
+
+pub fn Pass.is_over(self, position: Position) -> Bool {
+  // The takeout is nearly always the one that's still out, so it's asked first.
+  @end_of(away(:takeout)) <= position
+    and Mechanism.all.all(mechanism => @end_of(away(mechanism)) <= position)
 }
 
 // The positions from `start` up to `end`, in which one thing is drawing heat from the glass.
-pub data Stage { contact: Contact, start: Int, end: Int }
+pub data Stage { contact: Contact, start: i128, end: i128 }
 
 // Glass only loses much heat to a mold once it's pressed or blown against it.
 pub fn Pass.stages(self) -> [Stage; 4] {
@@ -44,12 +47,12 @@ pub fn Pass.can_follow(self, earlier: Pass) -> Bool {
   claim if result { are_apart(earlier, self) and are_apart(self, earlier) }
 
   clearances.all(clearance => {
-    earlier.span(clearance.a).end <= @span(clearance.b).start
-      and earlier.span(clearance.b).end <= @span(clearance.a).start
+    earlier.end_of(clearance.a) <= @start_of(clearance.b)
+      and earlier.end_of(clearance.b) <= @start_of(clearance.a)
   })
 }
 
-spec fn Pass.is_in(self, motion: Motion, position: Int) -> Bool {
+spec fn Pass.is_in(self, motion: Motion, position: i128) -> Bool {
   span = @timing.span(motion, @top_speed)
   span.start <= position - @caught_at < span.end
 }
@@ -57,7 +60,7 @@ spec fn Pass.is_in(self, motion: Motion, position: Int) -> Bool {
 // At no position is a motion of one pass in the way of a motion of the other.
 pub spec fn are_apart(one: Pass, other: Pass) -> Bool {
   every clearance in clearances {
-    every position: Int {
+    every position: i128 {
       not (one.is_in(clearance.a, position) and other.is_in(clearance.b, position))
     }
   }
@@ -69,7 +72,7 @@ pub proof fn clear_pass_is_apart_from_itself(pass: Pass) {
   claim are_apart(pass, pass)
 
   prove every clearance in clearances {
-    every position: Int {
+    every position: i128 {
       not (pass.is_in(clearance.a, position) and pass.is_in(clearance.b, position))
     }
   } by {
@@ -87,8 +90,8 @@ pub proof fn same_timing_can_follow(earlier: Pass, later: Pass) {
   claim later.can_follow(earlier)
 
   prove every clearance in clearances {
-    earlier.span(clearance.a).end <= later.span(clearance.b).start
-      and earlier.span(clearance.b).end <= later.span(clearance.a).start
+    earlier.end_of(clearance.a) <= later.start_of(clearance.b)
+      and earlier.end_of(clearance.b) <= later.start_of(clearance.a)
   } by {
     starts_are_close(earlier.timing, earlier.top_speed, clearance)
     spans_miss(earlier.timing, earlier.top_speed, clearance)

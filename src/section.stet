@@ -1,5 +1,5 @@
 // One section at work: the lumps that it holds, and what became of the others.
-import ./cycle { Speed }
+import ./cycle { Position, Speed, ticks_per_cycle }
 import ./heat { Glass, Molds, Outcome }
 import ./pass { Pass, are_apart }
 
@@ -35,6 +35,7 @@ pub type Section {
   claim are_all_apart(@lumps)
 
   // **Every lump counts once.**
+  claim @tally.diverted >= 0 and @tally.bottles >= 0 and @tally.slumped >= 0 and @tally.cracked >= 0
   claim @tally.offered == @tally.diverted + @tally.formed() + @lumps.size
 
   // **A stopped section never receives glass.**
@@ -79,21 +80,23 @@ pub fn Section.offer(edit self, new_pass: Pass) {
 }
 
 // Lets heat flow while the cycle turns from one position to another.
-pub fn Section.draw_heat(edit self, from: Int, to: Int, speed: Speed) {
+pub fn Section.draw_heat(edit self, from: Position, to: Position, speed: Speed) {
+  require from <= to <= from + ticks_per_cycle
+
   for edit lump in @lumps {
     for stage in lump.pass.stages() {
       distance = min(stage.end, to) - max(stage.start, from)
       if distance > 0 {
-        lump.glass.cool(stage.contact, cycle.time_for(distance, speed), edit @molds)
+        lump.glass.cool(stage.contact, cycle.time_for(Int(distance), speed), edit @molds)
       }
     }
   }
 
-  @molds.cool(cycle.time_for(to - from, speed))
+  @molds.cool(cycle.time_for(Int(to - from), speed))
 }
 
 // Counts the lumps whose passes are over.
-pub fn Section.finish(edit self, position: Int) {
+pub fn Section.finish(edit self, position: Position) {
   // A lump stays in the section until all of its mechanisms are home.
   claim every lump in old @lumps {
     lump.pass.is_over(position) or @lumps.any(kept => kept.pass == lump.pass)

@@ -12,7 +12,7 @@ fn Section.take_turn(
   for (event, angle) in changes { angles.set(event, angle) }
   expect angles.fault(speed) is none
 
-  caught_at = cycle_number * ticks_per_cycle
+  caught_at = (i128(cycle_number) + 1) * ticks_per_cycle
   @draw_heat(caught_at - ticks_per_cycle, caught_at, speed)
   @finish(caught_at)
   @offer(Pass { caught_at, timing: angles, top_speed: speed })
@@ -26,6 +26,17 @@ test "a running section catches a lump in every cycle, and holds two at a time" 
 
   expect section.tally == Tally { offered: 5, bottles: 3 }
   expect section.lumps.size == 2
+}
+
+test "a section works just the same after the longest run" {
+  var first = Section(), last = Section()
+  for cycle_number in 0..5 {
+    first.take_turn(cycle_number)
+    last.take_turn(Int.max_value() - 5 + cycle_number)
+  }
+
+  expect last.tally == first.tally
+  expect last.molds == first.molds and last.last_formed == first.last_formed
 }
 
 test "a stopped section finishes what it holds, and diverts the rest until it's started" {
