@@ -3,7 +3,7 @@
 import ./cycle { Position, Speed, ticks_per_cycle }
 import ./pass { Pass }
 import ./section { Section }
-import ./setup { Edit, SectionCount, Setup }
+import ./setup { Edit, Refusal, SectionCount, Setup }
 
 pub type Machine {
   pub readonly setup: Setup,
@@ -36,6 +36,7 @@ pub fn Machine.change(edit self, edits: [Edit]) {
   // **Whole changes.** One that's refused leaves no trace.
   claim succeeds == (old @setup).accepts(edits)
   claim if fails { identical(self, old self) }
+  claim if fails Refusal(reason) { (old @setup).is_refused_for(edits, reason) }
   claim if succeeds { @setup == (old @setup).changed(edits) }
 
   @setup = @setup.changed(edits)

@@ -31,6 +31,18 @@ pub spec fn Setup.accepts(self, edits: [Edit]) -> Bool {
   }
 }
 
+// Whether a refusal names a real fault that the change would cause, in the lowest section to have
+// one.
+pub spec fn Setup.is_refused_for(self, edits: [Edit], reason: Refusal) -> Bool {
+  speed = edited_speed(@speed, edits)
+  reason.section < @timings.size
+    and edited_timing(@timings[reason.section], reason.section, edits)
+      .has_fault(reason.fault, speed)
+    and every section in 0..reason.section {
+      edited_timing(@timings[section], section, edits).is_sound(speed)
+    }
+}
+
 // Returns the setup that a change leads to. Only that end result has to be sound, so one edit may
 // make room for another. If two edits set the same thing, the later one wins.
 pub fn Setup.changed(self, edits: [Edit]) -> Setup fails Refusal {
@@ -44,6 +56,8 @@ pub fn Setup.changed(self, edits: [Edit]) -> Setup fails Refusal {
         result.timings[section] == edited_timing(timing, section, edits)
       }
   }
+
+  claim if fails Refusal(reason) { @is_refused_for(edits, reason) }
 
   speed = edited_speed(@speed, edits)
   timings =
@@ -60,10 +74,18 @@ pub fn Setup.limit(self) -> Limit {
   // **The fastest speed.** The timing is sound at every speed up to this one, and at none above.
   claim every speed: Speed { are_sound(@timings, speed) == (speed <= result.speed) }
 
+  // There's always a next speed up, and the reason is a real collision at just that speed.
+  claim never panics
+  claim terminates
+  claim result.speed < 60 and result.reason.fault is :collision(_)
+  claim is_first_fault(result.reason, @timings, result.speed + 0.1)
+
+  proof timing.none_is_clear_at_sixty(@timings[0])
   var allowed = @speed, refused: Speed = 60
   var reason = refusal(@timings, refused) else panic("the arm can't make both strokes in a second")
   while refused.units - allowed.units > 1 {
     invariant are_sound(@timings, allowed) and not are_sound(@timings, refused)
+    invariant is_first_fault(reason, @timings, refused)
 
     middle: Speed = Tenths.units((allowed.units + refused.units) / 2)
     match refusal(@timings, middle) {
@@ -86,6 +108,27 @@ pub fn Setup.limit(self) -> Limit {
   Limit { speed: allowed, reason }
 }
 
+// LIMIT and SET agree: just the speeds up to the fastest can be set, and the next is refused for
+// the reason that LIMIT gave.
+pub proof fn limit_is_what_can_be_set(setup: Setup, speed: Speed) {
+  spec limit = setup.limit()
+  claim setup.accepts([:speed(speed)]) == (speed <= limit.speed)
+  claim if speed == limit.speed + 0.1 { setup.is_refused_for([:speed(speed)], limit.reason) }
+
+  prove edited_speed(setup.speed, [:speed(speed)]) == speed
+  prove every section, timing in setup.timings {
+    edited_timing(timing, section, [:speed(speed)]) == timing
+  }
+
+  prove setup.accepts([:speed(speed)]) == are_sound(setup.timings, speed)
+}
+
+spec fn is_first_fault(reason: Refusal, timings: [Timing], speed: Speed) -> Bool {
+  reason.section < timings.size
+    and timings[reason.section].has_fault(reason.fault, speed)
+    and are_sound(timings[..reason.section], speed)
+}
+
 spec fn are_sound(timings: [Timing], speed: Speed) -> Bool {
   every timing in timings { timing.is_sound(speed) }
 }
@@ -103,6 +146,7 @@ proof fn slower_is_sound(timings: [Timing], slow: Speed, fast: Speed) {
 
 fn refusal(timings: [Timing], speed: Speed) -> Refusal? {
   claim (result is none) == are_sound(timings, speed)
+  claim if result is some(reason) { is_first_fault(reason, timings, speed) }
 
   for section, timing in timings {
     if timing.fault(speed) is some(fault) { return Refusal { section, fault } }
@@ -126,6 +170,8 @@ fn edited_timing(before: Timing, section: Size, edits: [Edit]) -> Timing {
   claim every event: Event {
     result.angle(event) == (last_angle(edits, section, event) else before.angle(event))
   }
+
+  claim if every each_edit in edits { each_edit is :speed(_) } { result == before }
 
   var edited = before
   for each_edit in edits {

@@ -21,6 +21,14 @@ test "one section's collision refuses the change for all of them" {
   }
 }
 
+test "of several faults, the lowest section's is named, even if it's only out of order" {
+  expect Setup(4).changed([
+    :angle(:section(3), on(:arm), 190),
+    :angle(:section(1), on(:blow_head), 175),
+    :angle(:section(1), off(:blow_head), 190),
+  ]) fails Refusal { section: 1, fault: :out_of_order(_) }
+}
+
 test "a speed that's too fast for the timing is refused" {
   expect Setup(3).changed([:speed(13.4)]) fails Refusal { section: 0, fault: :collision(_) }
 }

@@ -141,6 +141,18 @@ pub proof fn slower_is_clear(timing: Timing, slow: Speed, fast: Speed) {
   claim timing.is_clear(slow)
 }
 
+// At 60 cycles a minute, the arm's two strokes alone take more than a cycle.
+pub proof fn none_is_clear_at_sixty(timing: Timing) {
+  claim not timing.is_clear(60)
+
+  spec advance = Motion { mechanism: :arm, phase: :advance }
+  spec retract = Motion { mechanism: :arm, phase: :retract }
+  spec strokes = Clearance { a: advance, b: retract }
+  prove clearances.has(strokes)
+  prove timing.collides_at(strokes, 60, ticks(timing.angle(on(:arm))))
+    or timing.collides_at(strokes, 60, ticks(timing.angle(off(:arm))))
+}
+
 // ## Working order
 
 // A timing could avoid every collision and still make no bottle, say by blowing before the mold has
@@ -169,9 +181,20 @@ pub spec fn Timing.is_sound(self, speed: Speed) -> Bool { @is_clear(speed) and @
 
 pub type Fault = collision(Collision) | out_of_order(Precedence)
 
-// Why a section can't run with this timing at this speed. A collision is named first.
+// Whether a fault is real. Steps that are out of order only count if nothing collides.
+pub spec fn Timing.has_fault(self, fault: Fault, speed: Speed) -> Bool {
+  match fault {
+    :collision(found) =>
+      clearances.has(found.clearance) and @collides_at(found.clearance, speed, found.position)
+    :out_of_order(rule) =>
+      @is_clear(speed) and working_order.has(rule) and @position(rule.first) > @position(rule.then)
+  }
+}
+
+// Why a section can't run with this timing at this speed.
 pub fn Timing.fault(self, speed: Speed) -> Fault? {
   claim (result is none) == @is_sound(speed)
+  claim if result is some(fault) { @has_fault(fault, speed) }
 
   if @collision(speed) is some(found) { return :collision(found) }
   :out_of_order(try working_order.first_where(rule => @position(rule.first) > @position(rule.then)))
