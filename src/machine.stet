@@ -14,6 +14,11 @@ pub type Machine {
   // **Every lump counts once.** Each was offered to just one section, which accounts for it.
   claim @cuts == @sections.sum(section => section.tally.offered)
 
+  // **No lump stays forming.** Each one that's held was cut less than two cycles ago.
+  claim every section in @sections {
+    section.holds_only_recent(position_of(@cuts, @sections.size))
+  }
+
   // **No collisions.** It never runs faster than any lump's pass was checked for.
   claim every section in @sections { section.allows(@speed) }
 
@@ -60,6 +65,9 @@ pub fn Machine.time_between_cuts(self) -> Duration {
 fn position_of(cut: Int, sections: SectionCount) -> Position {
   require cut >= 0
 
+  // The turns are evenly spaced, to the tick below.
+  claim result * sections <= cut * ticks_per_cycle < (result + 1) * sections
+
   i128(cut) * ticks_per_cycle / sections
 }
 
@@ -75,9 +83,15 @@ pub fn Machine.step(edit self) {
 
   last_cut = position_of(@cuts, @sections.size)
   position = position_of(@cuts + 1, @sections.size)
-  for edit section in @sections {
+  prove last_cut <= position
+  for at, edit section in @sections {
+    invariant every done in 0..at { @sections[done].holds_only_recent(position) }
+    invariant every rest in at..@sections.size { @sections[rest].holds_only_recent(last_cut) }
+
     section.draw_heat(last_cut, position, @speed)
+    prove section.holds_only_recent(last_cut)
     section.finish(position)
+    prove section.holds_only_recent(position)
   }
 
   turn = @cuts % @sections.size
@@ -88,7 +102,11 @@ pub fn Machine.step(edit self) {
     top_speed: @setup.speed,
   })
 
-  for edit section in @sections { section.allow_speed(@setup.speed) }
+  for edit section in @sections {
+    invariant every each in @sections { each.holds_only_recent(position) }
+
+    section.allow_speed(@setup.speed)
+  }
 
   @speed = allowed_speed(@sections, @setup.speed)
 }
@@ -106,5 +124,14 @@ fn allowed_speed(sections: [Section], wanted: Speed) -> Speed {
 }
 
 pub fn Machine.advance(edit self, cycles: Size) {
+  claim @cuts == old @cuts + cycles * @sections.size
+
+  // Two cycles later, every lump that was forming has been counted.
+  claim if cycles >= 2 {
+    every section in @sections {
+      every lump in section.lumps { lump.pass.caught_at > position_of(old @cuts, @sections.size) }
+    }
+  }
+
   for _ in 0..cycles * @sections.size { @step() }
 }

@@ -33,6 +33,26 @@ test "a stopped section's lumps are diverted, and the others don't get them" {
   expect machine.tallies() == [Tally { offered: 5, diverted: 5 }, Tally { offered: 5, bottles: 3 }]
 }
 
+test "a stopped section is empty two cycles after its last catch, even with the longest pass" {
+  var machine = Machine(each(1, 7, 12))
+  machine.change([
+    :speed(1),
+    :angle(:section(0), on(:arm), 359.9),
+    :angle(:section(0), on(:blow_mold), 4),
+    :angle(:section(0), off(:arm), 6),
+    :angle(:section(0), on(:blow_head), 10),
+    :angle(:section(0), on(:blank_mold), 10),
+    :angle(:section(0), off(:takeout), 357.2),
+  ])
+  machine.step()
+  machine.set_running(0, false)
+  for _ in 1..2 * machine.sections.size { machine.step() }
+  expect machine.sections[0].lumps.size == 1
+
+  machine.step()
+  expect machine.sections[0].lumps.is_empty()
+}
+
 test "a change of speed alone takes effect at the next cut, and diverts nothing" {
   var machine = Machine(6)
   speeds: List<Speed> = [13.3, 1, 13.3, 8]

@@ -19,6 +19,8 @@ fn Pass.start_of(self, motion: Motion) -> i128 { @caught_at + @span(motion).star
 fn Pass.end_of(self, motion: Motion) -> i128 { @caught_at + @span(motion).end }
 
 pub fn Pass.is_over(self, position: Position) -> Bool {
+  claim result == every mechanism: Mechanism { @end_of(away(mechanism)) <= position }
+
   // The takeout is nearly always the one that's still out, so it's asked first.
   @end_of(away(:takeout)) <= position
     and Mechanism.all.all(mechanism => @end_of(away(mechanism)) <= position)
@@ -95,6 +97,43 @@ pub proof fn same_timing_can_follow(earlier: Pass, later: Pass) {
   } by {
     starts_are_close(earlier.timing, earlier.top_speed, clearance)
     spans_miss(earlier.timing, earlier.top_speed, clearance)
+  }
+}
+
+// Every mechanism is home within two cycles of the catch, since the arm starts in the first cycle,
+// and would hit whatever was still out when it came around again.
+pub proof fn clear_pass_is_over_in_two_cycles(pass: Pass, position: Position) {
+  require pass.timing.is_clear(pass.top_speed)
+
+  claim if position >= pass.caught_at + 2 * ticks_per_cycle { pass.is_over(position) }
+
+  prove every mechanism: Mechanism { pass.span(away(mechanism)).end <= 2 * ticks_per_cycle } by {
+    spans_miss(pass.timing, pass.top_speed, clearance_with_arm(mechanism))
+  }
+}
+
+// A clearance between all of a mechanism's time away and a motion that starts in the first cycle.
+spec fn clearance_with_arm(mechanism: Mechanism) -> Clearance {
+  claim clearances.has(result)
+
+  match mechanism {
+    :arm => Clearance { a: away(:arm), b: away(:blank_mold) }
+    :blow_mold => Clearance { a: Motion { mechanism: :arm, phase: :advance }, b: away(:blow_mold) }
+    else => Clearance { a: away(:arm), b: away(mechanism) }
+  }
+}
+
+// One lump can't overtake another.
+pub proof fn earlier_is_over_first(earlier: Pass, later: Pass, position: Position) {
+  require later.can_follow(earlier)
+
+  claim if later.is_over(position) { earlier.is_over(position) }
+
+  prove every mechanism: Mechanism {
+    earlier.end_of(away(mechanism))
+      <= max(later.start_of(away(:arm)), later.start_of(away(:blank_mold)))
+  } by {
+    prove clearances.has(clearance_with_arm(mechanism))
   }
 }
 

@@ -33,6 +33,7 @@ pub type Section {
 }
   // **No collisions.** This holds between any two lumps, whatever their timings, and within each.
   claim are_all_apart(@lumps)
+  claim are_in_line(@lumps)
 
   // **Every lump counts once.**
   claim @tally.diverted >= 0 and @tally.bottles >= 0 and @tally.slumped >= 0 and @tally.cracked >= 0
@@ -49,11 +50,23 @@ spec fn are_all_apart(lumps: [Lump]) -> Bool {
   }
 }
 
+// Each lump's own timing is clear, and it follows all of those before it.
+spec fn are_in_line(lumps: [Lump]) -> Bool {
+  every at, lump in lumps {
+    lump.pass.timing.is_clear(lump.pass.top_speed)
+      and every earlier in 0..at { lump.pass.can_follow(lumps[earlier].pass) }
+  }
+}
+
 // How many lumps it has ever caught.
 pub spec fn Section.received(self) -> Int { @tally.formed() + @lumps.size }
 
 pub spec fn Section.allows(self, speed: Speed) -> Bool {
   every lump in @lumps { speed <= lump.pass.top_speed }
+}
+
+pub spec fn Section.holds_only_recent(self, now: Position) -> Bool {
+  every lump in @lumps { now - 2 * ticks_per_cycle < lump.pass.caught_at <= now }
 }
 
 pub fn Section.new() -> Section { Section {} }
@@ -69,6 +82,10 @@ pub fn Section.offer(edit self, new_pass: Pass) {
   spec is_caught = old @is_running and (old @lumps).all(lump => new_pass.can_follow(lump.pass))
   claim @received() == (old self).received() + if is_caught { 1 } else { 0 }
   claim @tally.offered == old @tally.offered + 1
+  claim identical(
+    @lumps,
+    if is_caught { old @lumps + [Lump { pass: new_pass }] } else { old @lumps },
+  )
 
   @tally.offered += 1
   if @is_running and @lumps.all(lump => new_pass.can_follow(lump.pass)) {
@@ -82,6 +99,9 @@ pub fn Section.offer(edit self, new_pass: Pass) {
 // Lets heat flow while the cycle turns from one position to another.
 pub fn Section.draw_heat(edit self, from: Position, to: Position, speed: Speed) {
   require from <= to <= from + ticks_per_cycle
+
+  claim @lumps.size == old @lumps.size
+    and every at, lump in old @lumps { @lumps[at].pass == lump.pass }
 
   for edit lump in @lumps {
     for stage in lump.pass.stages() {
@@ -102,10 +122,26 @@ pub fn Section.finish(edit self, position: Position) {
     lump.pass.is_over(position) or @lumps.any(kept => kept.pass == lump.pass)
   }
 
+  claim @lumps.size <= old @lumps.size and identical(@lumps, (old @lumps).last_items(@lumps.size))
+
+  // It stays no longer than that, which is under two cycles.
+  claim every lump in @lumps { not lump.pass.is_over(position) }
+  claim every lump in @lumps { position < lump.pass.caught_at + 2 * ticks_per_cycle }
+
   while @lumps.first() is some(lump) and lump.pass.is_over(position) {
     glass = @lumps.remove(0).glass
     @tally.count(glass.outcome())
     @last_formed = glass
+  }
+
+  prove every at, lump in @lumps { not lump.pass.is_over(position) } by {
+    if at > 0 {
+      pass.earlier_is_over_first(@lumps[0].pass, lump.pass, position)
+    }
+  }
+
+  prove every lump in @lumps { position < lump.pass.caught_at + 2 * ticks_per_cycle } by {
+    pass.clear_pass_is_over_in_two_cycles(lump.pass, position)
   }
 }
 
@@ -130,6 +166,7 @@ pub fn Section.allow_speed(edit self, speed: Speed) {
 
 fn are_all_clear(lumps: [Lump]) -> Bool {
   claim if result { are_all_apart(lumps) }
+  claim result == are_in_line(lumps)
 
   for at, lump in lumps {
     if lump.pass.timing.collision(lump.pass.top_speed) is not none { return false }
