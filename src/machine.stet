@@ -25,6 +25,13 @@ pub type Machine {
   // **A stopped section never receives glass.**
   claim every method { stopped_get_nothing(old @sections, @sections) }
 
+  // Nothing else stops or starts a section, or changes what the engineers have set.
+  claim every method except [set_running] {
+    every at, section in old @sections { @sections[at].is_running == section.is_running }
+  }
+
+  claim every method except [change] { @setup == old @setup }
+
 spec fn stopped_get_nothing(before: [Section], after: [Section]) -> Bool {
   before.size == after.size and every at, section in before {
     if not section.is_running { after[at].received() == section.received() }
@@ -44,6 +51,9 @@ pub fn Machine.change(edit self, edits: [Edit]) {
   claim if fails Refusal(reason) { (old @setup).is_refused_for(edits, reason) }
   claim if succeeds { @setup == (old @setup).changed(edits) }
 
+  // The glass that's in the machine isn't touched.
+  claim identical(@sections, old @sections) and @speed == old @speed and @cuts == old @cuts
+
   @setup = @setup.changed(edits)
 }
 
@@ -51,6 +61,11 @@ pub fn Machine.set_running(edit self, section: Size, is_running: Bool) {
   require section < @sections.size
 
   claim @sections[section].is_running == is_running
+
+  // Nothing else changes, in that section or in any other.
+  claim @sections[section].has_same_work((old @sections)[section])
+  claim every at, other in old @sections { at == section or identical(@sections[at], other) }
+  claim @speed == old @speed and @cuts == old @cuts
 
   @sections[section].set_running(is_running)
 }
@@ -79,20 +94,43 @@ pub fn Machine.step(edit self) {
   claim never panics
 
   claim @cuts == old @cuts + 1
-  claim every at, section in @sections { section.is_running == (old @sections)[at].is_running }
+
+  // **Taking turns.** Only the section whose turn it is gets the lump, with its own timing. It
+  // catches it unless it's stopped, or a lump that it still holds is in the way.
+  spec whose_turn = old @cuts % old @sections.size
+  spec cut = Pass {
+    caught_at: position_of(old @cuts + 1, old @sections.size),
+    timing: (old @setup.timings)[whose_turn],
+    top_speed: old @setup.speed,
+  }
+
+  spec is_caught = (old @sections)[whose_turn].has_room_for(cut)
+  claim every at, section in old @sections {
+    @sections[at].tally.offered == section.tally.offered + Int(at == whose_turn)
+      and @sections[at].received() == section.received() + Int(at == whose_turn and is_caught)
+  }
+
+  claim if is_caught { @sections[whose_turn].holds(cut) }
+
+  // Every other lump stays where it was, with the timing that it had, until its pass is over.
+  claim every at, section in old @sections {
+    every lump in section.lumps {
+      lump.pass.is_over(cut.caught_at) or @sections[at].holds(lump.pass)
+    }
+  }
+
+  // No section gains any other lump.
+  claim every at, section in old @sections {
+    every held: Pass {
+      if @sections[at].holds(held) {
+        section.holds(held) or (at == whose_turn and held.is_for_same_lump(cut))
+      }
+    }
+  }
 
   last_cut = position_of(@cuts, @sections.size)
   position = position_of(@cuts + 1, @sections.size)
-  prove last_cut <= position
-  for at, edit section in @sections {
-    invariant every done in 0..at { @sections[done].holds_only_recent(position) }
-    invariant every rest in at..@sections.size { @sections[rest].holds_only_recent(last_cut) }
-
-    section.draw_heat(last_cut, position, @speed)
-    prove section.holds_only_recent(last_cut)
-    section.finish(position)
-    prove section.holds_only_recent(position)
-  }
+  run_sections(edit @sections, last_cut, position, @speed)
 
   turn = @cuts % @sections.size
   @cuts += 1
@@ -102,13 +140,28 @@ pub fn Machine.step(edit self) {
     top_speed: @setup.speed,
   })
 
-  for edit section in @sections {
-    invariant every each in @sections { each.holds_only_recent(position) }
+  speed_up_sections(edit @sections, @setup.speed)
+  @speed = allowed_speed(@sections, @setup.speed)
+}
 
-    section.allow_speed(@setup.speed)
+fn run_sections(edit sections: [Section], from: Position, to: Position, speed: Speed) {
+  require from <= to <= from + ticks_per_cycle
+
+  claim every at, before in old sections {
+    sections[at].has_run_on_from(before, to)
+      and if before.holds_only_recent(from) { sections[at].holds_only_recent(to) }
   }
 
-  @speed = allowed_speed(@sections, @setup.speed)
+  for edit section in sections { section.run(from, to, speed) }
+}
+
+fn speed_up_sections(edit sections: [Section], speed: Speed) {
+  claim every at, before in old sections { sections[at].has_sped_up_from(before) }
+  claim every at, before in old sections {
+    every held: Pass { sections[at].holds(held) == before.holds(held) }
+  }
+
+  for edit section in sections { section.allow_speed(speed) }
 }
 
 // A lump that has an older timing may hold the speed down until its pass is over.

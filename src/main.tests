@@ -146,6 +146,23 @@ test "STOP keeps glass from a section until START, and REPORT accounts for every
   })
 }
 
+fn stopped_sections() -> List<Int> {
+  report = ask("REPORT")
+  report.lines().filter_map(line => try line.cut_text(" stopped ").0.to_int())
+}
+
+test "STOP and START act on just the section that they name" {
+  first = each(1..=3)
+  second = first + each(1..=3)
+  with_server(() => {
+    for section in [first, second] { expect ask("STOP {section}") == "OK 0" }
+    expect stopped_sections() == [first, second]
+
+    expect ask("START {first}") == "OK 0"
+    expect stopped_sections() == [second]
+  })
+}
+
 test "REPORT and HEAT show which sections slump or crack their bottles" {
   with_server(() => {
     expect ask("HEAT").lines()[1] == "1 blank_mold_c=450 blow_mold_c=450"

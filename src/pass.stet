@@ -12,6 +12,11 @@ import ./timing { Timing, off, on }
 // outlast its span.
 pub data Pass { caught_at: Position, timing: Timing, top_speed: Speed }
 
+// A lump's top speed may be raised, but the rest of its pass never changes.
+pub spec fn Pass.is_for_same_lump(self, other: Pass) -> Bool {
+  @caught_at == other.caught_at and @timing == other.timing
+}
+
 // When a motion happens, counted from the catch.
 fn Pass.span(self, motion: Motion) -> Span { @timing.span(motion, @top_speed) }
 

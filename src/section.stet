@@ -69,6 +69,47 @@ pub spec fn Section.holds_only_recent(self, now: Position) -> Bool {
   every lump in @lumps { now - 2 * ticks_per_cycle < lump.pass.caught_at <= now }
 }
 
+pub spec fn Section.holds(self, wanted: Pass) -> Bool {
+  any lump in @lumps { lump.pass.is_for_same_lump(wanted) }
+}
+
+pub spec fn Section.has_room_for(self, new_pass: Pass) -> Bool {
+  @is_running and every lump in @lumps {
+    lump.pass.is_over(new_pass.caught_at) or new_pass.can_follow(lump.pass)
+  }
+}
+
+// Whether it's what became of `before` by a position, with no lump offered on the way.
+pub spec fn Section.has_run_on_from(self, before: Section, position: Position) -> Bool {
+  @is_running == before.is_running
+    and @tally.offered == before.tally.offered
+    and @received() == before.received()
+    and (every lump in before.lumps {
+      lump.pass.is_over(position) or any kept in @lumps { kept.pass == lump.pass }
+    })
+    and every kept in @lumps {
+      not kept.pass.is_over(position) and any lump in before.lumps { kept.pass == lump.pass }
+    }
+}
+
+// Whether it's the same as `before`, except that its lumps may run faster.
+pub spec fn Section.has_sped_up_from(self, before: Section) -> Bool {
+  @is_running == before.is_running
+    and @tally == before.tally
+    and @lumps.size == before.lumps.size
+    and every at, lump in before.lumps {
+      @lumps[at].pass.top_speed >= lump.pass.top_speed
+        and @lumps[at].pass.timing == lump.pass.timing
+        and @lumps[at].pass.caught_at == lump.pass.caught_at
+        and identical(@lumps[at].glass, lump.glass)
+    }
+}
+
+// Whether the two differ in nothing but which of them is running.
+pub spec fn Section.has_same_work(self, other: Section) -> Bool {
+  identical(self, Section { ..other, is_running: @is_running })
+}
+
 pub fn Section.new() -> Section { Section {} }
 
 // A section that's stopped still finishes the lumps that it has.
@@ -96,8 +137,18 @@ pub fn Section.offer(edit self, new_pass: Pass) {
   }
 }
 
-// Lets heat flow while the cycle turns from one position to another.
-pub fn Section.draw_heat(edit self, from: Position, to: Position, speed: Speed) {
+// Works on its lumps while the cycle turns from one position to another.
+pub fn Section.run(edit self, from: Position, to: Position, speed: Speed) {
+  require from <= to <= from + ticks_per_cycle
+
+  claim @has_run_on_from(old self, to)
+  claim if (old self).holds_only_recent(from) { @holds_only_recent(to) }
+
+  @draw_heat(from, to, speed)
+  @finish(to)
+}
+
+fn Section.draw_heat(edit self, from: Position, to: Position, speed: Speed) {
   require from <= to <= from + ticks_per_cycle
 
   claim @lumps.size == old @lumps.size
@@ -116,7 +167,7 @@ pub fn Section.draw_heat(edit self, from: Position, to: Position, speed: Speed) 
 }
 
 // Counts the lumps whose passes are over.
-pub fn Section.finish(edit self, position: Position) {
+fn Section.finish(edit self, position: Position) {
   // A lump stays in the section until all of its mechanisms are home.
   claim every lump in old @lumps {
     lump.pass.is_over(position) or @lumps.any(kept => kept.pass == lump.pass)
@@ -148,11 +199,8 @@ pub fn Section.finish(edit self, position: Position) {
 // Lets the lumps that it holds run at a higher speed, if they'd all stay clear.
 pub fn Section.allow_speed(edit self, speed: Speed) {
   // A top speed is never lowered, since a stroke that began at that speed may be under way.
-  claim @lumps.size == old @lumps.size and every at, lump in old @lumps {
-    @lumps[at].pass.top_speed >= lump.pass.top_speed
-      and @lumps[at].pass.timing == lump.pass.timing
-      and @lumps[at].pass.caught_at == lump.pass.caught_at
-  }
+  claim @has_sped_up_from(old self)
+  claim every held: Pass { @holds(held) == (old self).holds(held) }
 
   if @lumps.all(lump => lump.pass.top_speed >= speed) { return }
 

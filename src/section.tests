@@ -13,8 +13,7 @@ fn Section.take_turn(
   expect angles.fault(speed) is none
 
   caught_at = (i128(cycle_number) + 1) * ticks_per_cycle
-  @draw_heat(caught_at - ticks_per_cycle, caught_at, speed)
-  @finish(caught_at)
+  @run(caught_at - ticks_per_cycle, caught_at, speed)
   @offer(Pass { caught_at, timing: angles, top_speed: speed })
 }
 
