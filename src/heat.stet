@@ -84,6 +84,12 @@ fn share_lost(rate_per_second: F64, time: Duration) -> F64 {
 // What glass that has left the blow mold has become. The first harm done to it is the one that
 // counts.
 pub fn Glass.outcome(self) -> Outcome {
+  // **Rejects.** These are README.md's figures, written out so that a slip in a window is noticed.
+  claim (result == :slumped)
+    == (@parison_celsius > 1_010.0 or (not (@parison_celsius < 880.0) and @celsius > 780.0))
+  claim (result == :cracked)
+    == (@parison_celsius < 880.0 or (not (@parison_celsius > 1_010.0) and @celsius < 650.0))
+
   parison_window.defect(@parison_celsius) else bottle_window.defect(@celsius) else :bottle
 }
 

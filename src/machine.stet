@@ -128,6 +128,16 @@ pub fn Machine.step(edit self) {
     }
   }
 
+  // **Rejects.** A lump that's finished counts under its own outcome, in the section that held it.
+  claim every at, section in old @sections {
+    @sections[at].has_judged(
+      section,
+      position_of(old @cuts, @sections.size),
+      cut.caught_at,
+      old @speed,
+    )
+  }
+
   last_cut = position_of(@cuts, @sections.size)
   position = position_of(@cuts + 1, @sections.size)
   run_sections(edit @sections, last_cut, position, @speed)
@@ -149,6 +159,7 @@ fn run_sections(edit sections: [Section], from: Position, to: Position, speed: S
 
   claim every at, before in old sections {
     sections[at].has_run_on_from(before, to)
+      and sections[at].has_judged(before, from, to, speed)
       and if before.holds_only_recent(from) { sections[at].holds_only_recent(to) }
   }
 

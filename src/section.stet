@@ -14,6 +14,14 @@ pub data Tally {
 
 pub spec fn Tally.formed(self) -> Int { @bottles + @slumped + @cracked }
 
+pub spec fn Tally.count_of(self, outcome: Outcome) -> Int {
+  match outcome {
+    :bottle => @bottles
+    :slumped => @slumped
+    :cracked => @cracked
+  }
+}
+
 fn Tally.count(edit self, outcome: Outcome) {
   match outcome {
     :bottle => @bottles += 1
@@ -38,6 +46,11 @@ pub type Section {
   // **Every lump counts once.**
   claim @tally.diverted >= 0 and @tally.bottles >= 0 and @tally.slumped >= 0 and @tally.cracked >= 0
   claim @tally.offered == @tally.diverted + @tally.formed() + @lumps.size
+
+  // Only finishing a lump makes a bottle or a reject.
+  claim every method except [run, finish] {
+    every outcome: Outcome { @tally.count_of(outcome) == (old @tally).count_of(outcome) }
+  }
 
   // **A stopped section never receives glass.**
   claim every method {
@@ -92,6 +105,40 @@ pub spec fn Section.has_run_on_from(self, before: Section, position: Position) -
     }
 }
 
+// Whether the lumps of `before` that are over by a position, and no others, have been added to its
+// tally, each under its own outcome.
+spec fn Section.has_counted(self, before: Section, position: Position) -> Bool {
+  every outcome: Outcome {
+    @tally.count_of(outcome)
+      == before.tally.count_of(outcome) + count_finished(before.lumps, position, outcome)
+  }
+}
+
+spec fn count_finished(lumps: [Lump], position: Position, outcome: Outcome) -> Int {
+  lumps.count(lump => lump.pass.is_over(position) and lump.glass.outcome() == outcome)
+}
+
+// **Rejects.** Whether it has counted each lump that `before` finished, by the heat that was left
+// in it.
+pub spec fn Section.has_judged(
+  self,
+  before: Section,
+  from: Position,
+  to: Position,
+  speed: Speed,
+) -> Bool {
+  from <= to <= from + ticks_per_cycle and @has_counted(before.cooled(from, to, speed), to)
+}
+
+// A claim can't call a method that edits, so this makes that call on a copy.
+fn Section.cooled(self, from: Position, to: Position, speed: Speed) -> Section {
+  require from <= to <= from + ticks_per_cycle
+
+  var section = self
+  section.draw_heat(from, to, speed)
+  section
+}
+
 // Whether it's the same as `before`, except that its lumps may run faster.
 pub spec fn Section.has_sped_up_from(self, before: Section) -> Bool {
   @is_running == before.is_running
@@ -142,6 +189,7 @@ pub fn Section.run(edit self, from: Position, to: Position, speed: Speed) {
   require from <= to <= from + ticks_per_cycle
 
   claim @has_run_on_from(old self, to)
+  claim @has_judged(old self, from, to, speed)
   claim if (old self).holds_only_recent(from) { @holds_only_recent(to) }
 
   @draw_heat(from, to, speed)
@@ -179,7 +227,22 @@ fn Section.finish(edit self, position: Position) {
   claim every lump in @lumps { not lump.pass.is_over(position) }
   claim every lump in @lumps { position < lump.pass.caught_at + 2 * ticks_per_cycle }
 
+  // Each one that leaves is counted under its own outcome, and HEAT shows the last of them.
+  claim @has_counted(old self, position)
+  claim identical(
+    @last_formed,
+    (old @lumps).get(old @lumps.size - @lumps.size - 1)?.glass else old @last_formed,
+  )
+
   while @lumps.first() is some(lump) and lump.pass.is_over(position) {
+    invariant @lumps.size <= old @lumps.size
+      and identical(@lumps, (old @lumps).last_items(@lumps.size))
+    invariant every outcome: Outcome {
+      @tally.count_of(outcome)
+        == (old @tally).count_of(outcome)
+          + count_finished((old @lumps)[..old @lumps.size - @lumps.size], position, outcome)
+    }
+
     glass = @lumps.remove(0).glass
     @tally.count(glass.outcome())
     @last_formed = glass
