@@ -10,6 +10,9 @@ pub type Machine {
   pub readonly sections: List<Section>,
   pub readonly speed: Speed,  // until the next cut
   pub readonly cuts: Int = 0,
+
+  // How many cuts there had been when the set speed last changed.
+  speed_set_at: ProofOnly<Int> = proof_only(0),
 } where sections.size == setup.timings.size and cuts >= 0
   // **Every lump counts once.** Each was offered to just one section, which accounts for it.
   claim @cuts == @sections.sum(section => section.tally.offered)
@@ -21,6 +24,16 @@ pub type Machine {
 
   // **No collisions.** It never runs faster than any lump's pass was checked for.
   claim every section in @sections { section.allows(@speed) }
+
+  // **The set speed is reached** within two cycles, whatever else is changed in that time. Only a
+  // lump that was cut before it was set can hold it back.
+  claim if @cuts >= @speed_set_at + 2 * @sections.size { @speed == @setup.speed }
+  claim 0 <= @speed_set_at <= @cuts and every section in @sections {
+    section.allows_after(position_of(@speed_set_at, @sections.size), @setup.speed)
+  }
+  claim every method {
+    @speed_set_at == if @setup.speed == old @setup.speed { old @speed_set_at } else { @cuts }
+  }
 
   // **A stopped section never receives glass.**
   claim every method { stopped_get_nothing(old @sections, @sections) }
@@ -39,6 +52,8 @@ spec fn stopped_get_nothing(before: [Section], after: [Section]) -> Bool {
 }
 
 pub fn Machine.new(sections: SectionCount) -> Machine {
+  claim result.sections.size == sections and result.cuts == 0
+
   setup = Setup(sections)
   Machine { setup, sections: List.filled(sections, Section()), speed: setup.speed }
 }
@@ -54,7 +69,9 @@ pub fn Machine.change(edit self, edits: [Edit]) {
   // The glass that's in the machine isn't touched.
   claim identical(@sections, old @sections) and @speed == old @speed and @cuts == old @cuts
 
-  @setup = @setup.changed(edits)
+  changed = @setup.changed(edits)
+  @speed_set_at = proof_only(if changed.speed == @setup.speed { @speed_set_at } else { @cuts })
+  @setup = changed
 }
 
 pub fn Machine.set_running(edit self, section: Size, is_running: Bool) {
@@ -138,6 +155,9 @@ pub fn Machine.step(edit self) {
     )
   }
 
+  // A lower speed starts at once, and while a higher one waits, the machine doesn't slow down.
+  claim min(old @speed, @setup.speed) <= @speed <= @setup.speed
+
   last_cut = position_of(@cuts, @sections.size)
   position = position_of(@cuts + 1, @sections.size)
   run_sections(edit @sections, last_cut, position, @speed)
@@ -150,7 +170,22 @@ pub fn Machine.step(edit self) {
     top_speed: @setup.speed,
   })
 
+  spec slowest: Speed = min(@speed, @setup.speed)
+  prove every section in @sections { section.allows(slowest) }
   speed_up_sections(edit @sections, @setup.speed)
+  prove every section in @sections { section.allows(slowest) }
+
+  // Two cycles after the speed was set, none of the lumps from before then is left.
+  spec set_at = position_of(@speed_set_at, @sections.size)
+  prove every section in @sections {
+    section.holds_only_recent(position) and section.allows_after(set_at, @setup.speed)
+  }
+
+  prove if @cuts >= @speed_set_at + 2 * @sections.size { position >= set_at + 2 * ticks_per_cycle }
+  prove if @cuts >= @speed_set_at + 2 * @sections.size {
+    every section in @sections { section.allows(@setup.speed) }
+  }
+
   @speed = allowed_speed(@sections, @setup.speed)
 }
 
@@ -178,6 +213,12 @@ fn speed_up_sections(edit sections: [Section], speed: Speed) {
 // A lump that has an older timing may hold the speed down until its pass is over.
 fn allowed_speed(sections: [Section], wanted: Speed) -> Speed {
   claim every section in sections { section.allows(result) }
+  claim result <= wanted
+  claim every slower: Speed {
+    if slower <= wanted and every section in sections { section.allows(slower) } {
+      slower <= result
+    }
+  }
 
   var speed = wanted
   for section in sections {
@@ -190,7 +231,8 @@ fn allowed_speed(sections: [Section], wanted: Speed) -> Speed {
 pub fn Machine.advance(edit self, cycles: Size) {
   claim @cuts == old @cuts + cycles * @sections.size
 
-  // Two cycles later, every lump that was forming has been counted.
+  // Two cycles later, it's at the set speed, and every lump that was forming has been counted.
+  claim if cycles >= 2 { @speed == @setup.speed }
   claim if cycles >= 2 {
     every section in @sections {
       every lump in section.lumps { lump.pass.caught_at > position_of(old @cuts, @sections.size) }

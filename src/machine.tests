@@ -78,6 +78,21 @@ test "a speed that only the new timing allows waits until the old timing's lumps
   expect machine.speed == 13
 }
 
+test "a higher speed is reached within two cycles, even if the timing keeps changing" {
+  var machine = Machine(each(1, 7, 12))
+  machine.change([:angle(:every_section, on(:arm), 193)])
+  machine.advance(3)
+
+  machine.change([:angle(:every_section, on(:arm), 200), :speed(13)])
+  for cut in 0..2 * machine.sections.size {
+    machine.change([:angle(:every_section, on(:arm), if cut % 2 == 0 { 198 } else { 200 })])
+    machine.step()
+    if cut == 0 { expect machine.speed == 10 }
+  }
+
+  expect machine.speed == 13
+}
+
 test "a refused change leaves the machine as it was" {
   var machine = Machine(2)
   expect machine.change([:speed(9), :angle(:section(1), off(:plunger), 178)]) fails setup.Refusal {

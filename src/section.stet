@@ -78,6 +78,13 @@ pub spec fn Section.allows(self, speed: Speed) -> Bool {
   every lump in @lumps { speed <= lump.pass.top_speed }
 }
 
+// Whether the lumps that were caught after a position allow a speed.
+pub spec fn Section.allows_after(self, position: Position, speed: Speed) -> Bool {
+  every lump in @lumps {
+    lump.pass.caught_at <= position or speed <= lump.pass.top_speed
+  }
+}
+
 pub spec fn Section.holds_only_recent(self, now: Position) -> Bool {
   every lump in @lumps { now - 2 * ticks_per_cycle < lump.pass.caught_at <= now }
 }
