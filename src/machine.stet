@@ -4,6 +4,7 @@ import ./cycle { Position, Speed, ticks_per_cycle }
 import ./pass { Pass }
 import ./section { Section }
 import ./setup { Edit, Refusal, SectionCount, Setup }
+import ./timing { Timing }
 
 pub type Machine {
   pub readonly setup: Setup,
@@ -16,6 +17,9 @@ pub type Machine {
 } where sections.size == setup.timings.size and cuts >= 0
   // **Every lump counts once.** Each was offered to just one section, which accounts for it.
   claim @cuts == @sections.sum(section => section.tally.offered)
+
+  // **Taking turns.** Each lump that a section holds was cut at that section's point of the cycle.
+  claim every at, section in @sections { section.catches_at(position_of(at + 1, @sections.size)) }
 
   // **No lump stays forming.** Each one that's held was cut less than two cycles ago.
   claim every section in @sections {
@@ -49,6 +53,10 @@ spec fn stopped_get_nothing(before: [Section], after: [Section]) -> Bool {
   before.size == after.size and every at, section in before {
     if not section.is_running { after[at].received() == section.received() }
   }
+}
+
+spec fn are_steady(sections: [Section], timings: [Timing]) -> Bool {
+  sections.size == timings.size and every at, section in sections { section.is_steady(timings[at]) }
 }
 
 pub fn Machine.new(sections: SectionCount) -> Machine {
@@ -101,6 +109,16 @@ fn position_of(cut: Int, sections: SectionCount) -> Position {
   claim result * sections <= cut * ticks_per_cycle < (result + 1) * sections
 
   i128(cut) * ticks_per_cycle / sections
+}
+
+proof fn turns_repeat(cuts: Int, sections: SectionCount) {
+  require 0 <= cuts < Int.max_value()
+
+  claim position_of(cuts + 1, sections) > position_of(cuts, sections)
+  claim position_of(cuts + 1, sections) % ticks_per_cycle
+      == position_of(cuts % sections + 1, sections) % ticks_per_cycle by {
+    cases sections
+  }
 }
 
 // Turns to the next cut, and offers that lump to the section whose turn it is.
@@ -158,11 +176,21 @@ pub fn Machine.step(edit self) {
   // A lower speed starts at once, and while a higher one waits, the machine doesn't slow down.
   claim min(old @speed, @setup.speed) <= @speed <= @setup.speed
 
+  // **Steady running.** Only a lump with an older timing can divert another, or delay a new speed.
+  spec taker = (old @sections)[whose_turn]
+  claim if taker.is_running and taker.is_steady(cut.timing) { is_caught }
+  spec is_steady = are_steady(old @sections, old @setup.timings)
+  claim if is_steady { @speed == @setup.speed }
+
   last_cut = position_of(@cuts, @sections.size)
   position = position_of(@cuts + 1, @sections.size)
+  prove (old @sections)[whose_turn].tally.offered <= @cuts
   run_sections(edit @sections, last_cut, position, @speed)
 
   turn = @cuts % @sections.size
+  proof turns_repeat(@cuts, @sections.size)
+  prove every at, section in @sections { section.catches_at(position_of(at + 1, @sections.size)) }
+  prove every lump in @sections[turn].lumps { lump.pass.caught_at <= last_cut }
   @cuts += 1
   @sections[turn].offer(Pass {
     caught_at: position,
@@ -172,7 +200,14 @@ pub fn Machine.step(edit self) {
 
   spec slowest: Speed = min(@speed, @setup.speed)
   prove every section in @sections { section.allows(slowest) }
+  prove if is_steady { are_steady(@sections, @setup.timings) }
   speed_up_sections(edit @sections, @setup.speed)
+  prove if is_steady {
+    every at, section in @sections {
+      @setup.timings[at].is_sound(@setup.speed) and section.allows(@setup.speed)
+    }
+  }
+
   prove every section in @sections { section.allows(slowest) }
 
   // Two cycles after the speed was set, none of the lumps from before then is left.
@@ -205,6 +240,12 @@ fn speed_up_sections(edit sections: [Section], speed: Speed) {
   claim every at, before in old sections { sections[at].has_sped_up_from(before) }
   claim every at, before in old sections {
     every held: Pass { sections[at].holds(held) == before.holds(held) }
+  }
+
+  claim every at, before in old sections {
+    every current: Timing {
+      if current.is_sound(speed) and before.is_steady(current) { sections[at].allows(speed) }
+    }
   }
 
   for edit section in sections { section.allow_speed(speed) }

@@ -2,6 +2,7 @@
 import ./cycle { Position, Speed, ticks_per_cycle }
 import ./heat { Glass, Molds, Outcome }
 import ./pass { Pass, are_apart }
+import ./timing { Timing }
 
 // `offered` counts the lumps that were cut in this section's turn.
 pub data Tally {
@@ -41,7 +42,7 @@ pub type Section {
 }
   // **No collisions.** This holds between any two lumps, whatever their timings, and within each.
   claim are_all_apart(@lumps)
-  claim are_in_line(@lumps)
+  claim are_in_line(@lumps) and are_a_cycle_apart(@lumps)
 
   // **Every lump counts once.**
   claim @tally.diverted >= 0 and @tally.bottles >= 0 and @tally.slumped >= 0 and @tally.cracked >= 0
@@ -71,6 +72,14 @@ spec fn are_in_line(lumps: [Lump]) -> Bool {
   }
 }
 
+spec fn are_a_cycle_apart(lumps: [Lump]) -> Bool {
+  every at, lump in lumps {
+    every earlier in 0..at {
+      lump.pass.caught_at >= lumps[earlier].pass.caught_at + ticks_per_cycle
+    }
+  }
+}
+
 // How many lumps it has ever caught.
 pub spec fn Section.received(self) -> Int { @tally.formed() + @lumps.size }
 
@@ -83,6 +92,18 @@ pub spec fn Section.allows_after(self, position: Position, speed: Speed) -> Bool
   every lump in @lumps {
     lump.pass.caught_at <= position or speed <= lump.pass.top_speed
   }
+}
+
+// Whether all of its lumps were caught at the same point of the cycle as this position.
+pub spec fn Section.catches_at(self, position: Position) -> Bool {
+  every lump in @lumps {
+    lump.pass.caught_at % ticks_per_cycle == position % ticks_per_cycle
+  }
+}
+
+// Whether it has no lump left that was caught with another timing.
+pub spec fn Section.is_steady(self, current: Timing) -> Bool {
+  every lump in @lumps { lump.pass.timing == current }
 }
 
 pub spec fn Section.holds_only_recent(self, now: Position) -> Bool {
@@ -171,7 +192,10 @@ pub fn Section.set_running(edit self, is_running: Bool) { @is_running = is_runni
 
 // Catches a lump that has just been cut, or lets it go by.
 pub fn Section.offer(edit self, new_pass: Pass) {
-  proved require new_pass.timing.is_clear(new_pass.top_speed)
+  proved require new_pass.timing.is_sound(new_pass.top_speed)
+  proved require every lump in @lumps {
+    new_pass.caught_at >= lump.pass.caught_at + ticks_per_cycle
+  }
 
   // A running section only diverts a lump that would run into one that it holds.
   spec is_caught = old @is_running and (old @lumps).all(lump => new_pass.can_follow(lump.pass))
@@ -181,6 +205,14 @@ pub fn Section.offer(edit self, new_pass: Pass) {
     @lumps,
     if is_caught { old @lumps + [Lump { pass: new_pass }] } else { old @lumps },
   )
+
+  claim if old @is_running and (old self).is_steady(new_pass.timing) { is_caught }
+
+  prove every lump in @lumps {
+    if lump.pass.timing == new_pass.timing { new_pass.can_follow(lump.pass) }
+  } by {
+    pass.same_timing_can_follow(lump.pass, new_pass)
+  }
 
   @tally.offered += 1
   if @is_running and @lumps.all(lump => new_pass.can_follow(lump.pass)) {
@@ -272,6 +304,11 @@ pub fn Section.allow_speed(edit self, speed: Speed) {
   claim @has_sped_up_from(old self)
   claim every held: Pass { @holds(held) == (old self).holds(held) }
 
+  // It's only held back by a lump that has an older timing.
+  claim every current: Timing {
+    if current.is_sound(speed) and (old self).is_steady(current) { @allows(speed) }
+  }
+
   if @lumps.all(lump => lump.pass.top_speed >= speed) { return }
 
   faster = @lumps.map(lump => Lump {
@@ -279,7 +316,28 @@ pub fn Section.allow_speed(edit self, speed: Speed) {
     pass: Pass { ..lump.pass, top_speed: max(lump.pass.top_speed, speed) },
   })
 
+  prove every current: Timing {
+    if current.is_sound(speed) and @is_steady(current) { are_in_line(faster) }
+  } by {
+    steady_lumps_are_in_line(faster, current)
+  }
+
   if are_all_clear(faster) { @lumps = faster }
+}
+
+proof fn steady_lumps_are_in_line(lumps: [Lump], current: Timing) {
+  require are_a_cycle_apart(lumps)
+  require every lump in lumps {
+    lump.pass.timing == current and current.is_sound(lump.pass.top_speed)
+  }
+
+  claim are_in_line(lumps)
+
+  prove every at, lump in lumps {
+    every earlier in 0..at { lump.pass.can_follow(lumps[earlier].pass) }
+  } by {
+    pass.same_timing_can_follow(lumps[earlier].pass, lump.pass)
+  }
 }
 
 fn are_all_clear(lumps: [Lump]) -> Bool {
