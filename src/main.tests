@@ -261,6 +261,14 @@ test "the machine runs by the clock, at the speed that's set" {
   })
 }
 
+test "it keeps time when a cut doesn't take a whole number of milliseconds" {
+  sections = each(7, 11)
+  scenarios.run(main, settings: ["--listen", "127.0.0.1:8090", "--sections", "{sections}"], () => {
+    wait(10m + 200ms)
+    expect ask("STATUS").ends_with(" cycles=100 lumps={100 * sections}")
+  })
+}
+
 test "with --manual, time doesn't move the machine" {
   with_server(() => {
     wait(1m)
