@@ -116,9 +116,7 @@ proof fn turns_repeat(cuts: Int, sections: SectionCount) {
 
   claim position_of(cuts + 1, sections) > position_of(cuts, sections)
   claim position_of(cuts + 1, sections) % ticks_per_cycle
-      == position_of(cuts % sections + 1, sections) % ticks_per_cycle by {
-    cases sections
-  }
+    == position_of(cuts % sections + 1, sections) % ticks_per_cycle
 }
 
 // Turns to the next cut, and offers that lump to the section whose turn it is.
@@ -184,13 +182,18 @@ pub fn Machine.step(edit self) {
 
   last_cut = position_of(@cuts, @sections.size)
   position = position_of(@cuts + 1, @sections.size)
+
+  // No section's count can overflow before the count of cuts does.
   prove (old @sections)[whose_turn].tally.offered <= @cuts
   run_sections(edit @sections, last_cut, position, @speed)
 
   turn = @cuts % @sections.size
+
+  // This section's other lumps were caught whole cycles ago.
   proof turns_repeat(@cuts, @sections.size)
   prove every at, section in @sections { section.catches_at(position_of(at + 1, @sections.size)) }
   prove every lump in @sections[turn].lumps { lump.pass.caught_at <= last_cut }
+
   @cuts += 1
   @sections[turn].offer(Pass {
     caught_at: position,
@@ -198,16 +201,11 @@ pub fn Machine.step(edit self) {
     top_speed: @setup.speed,
   })
 
+  // Whatever speed the lumps allowed, they still do.
   spec slowest: Speed = min(@speed, @setup.speed)
   prove every section in @sections { section.allows(slowest) }
   prove if is_steady { are_steady(@sections, @setup.timings) }
   speed_up_sections(edit @sections, @setup.speed)
-  prove if is_steady {
-    every at, section in @sections {
-      @setup.timings[at].is_sound(@setup.speed) and section.allows(@setup.speed)
-    }
-  }
-
   prove every section in @sections { section.allows(slowest) }
 
   // Two cycles after the speed was set, none of the lumps from before then is left.

@@ -133,13 +133,6 @@ pub proof fn earlier_is_over_first(earlier: Pass, later: Pass, position: Positio
   require later.can_follow(earlier)
 
   claim if later.is_over(position) { earlier.is_over(position) }
-
-  prove every mechanism: Mechanism {
-    earlier.end_of(away(mechanism))
-      <= max(later.start_of(away(:arm)), later.start_of(away(:blank_mold)))
-  } by {
-    prove clearances.has(clearance_with_arm(mechanism))
-  }
 }
 
 // Two motions that are clear around the cycle miss each other within a pass. If they start less

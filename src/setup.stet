@@ -114,13 +114,6 @@ pub proof fn limit_is_what_can_be_set(setup: Setup, speed: Speed) {
   spec limit = setup.limit()
   claim setup.accepts([:speed(speed)]) == (speed <= limit.speed)
   claim if speed == limit.speed + 0.1 { setup.is_refused_for([:speed(speed)], limit.reason) }
-
-  prove edited_speed(setup.speed, [:speed(speed)]) == speed
-  prove every section, timing in setup.timings {
-    edited_timing(timing, section, [:speed(speed)]) == timing
-  }
-
-  prove setup.accepts([:speed(speed)]) == are_sound(setup.timings, speed)
 }
 
 spec fn is_first_fault(reason: Refusal, timings: [Timing], speed: Speed) -> Bool {

@@ -148,7 +148,6 @@ pub proof fn none_is_clear_at_sixty(timing: Timing) {
   spec advance = Motion { mechanism: :arm, phase: :advance }
   spec retract = Motion { mechanism: :arm, phase: :retract }
   spec strokes = Clearance { a: advance, b: retract }
-  prove clearances.has(strokes)
   prove timing.collides_at(strokes, 60, ticks(timing.angle(on(:arm))))
     or timing.collides_at(strokes, 60, ticks(timing.angle(off(:arm))))
 }
