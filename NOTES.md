@@ -18,9 +18,11 @@ SPEC.md is a brief, so these were decided without the owner.
 2. A change is made whole or not at all, and one that's safe and in working order isn't refused.
 3. The fastest speed that's reported is one that I can set, and nothing faster is.
 4. A stopped section never receives glass.
-5. Every lump becomes one bottle, one reject or one diverted lump. None is lost or counted twice.
+5. Every lump becomes one bottle, one reject or one diverted lump. None is lost or counted twice,
+   and none is left forming.
 6. Glass that's left too hot is reported as slumped, and glass that's chilled too far as cracked,
    under the section that formed it.
+7. The machine reaches the speed that's set.
 
 ## Other rules
 - Two motions that only touch, with one ending as the other starts, don't collide.

@@ -101,21 +101,48 @@ lines, or one `ERR` line. Sections count from 1.
 | `ERR unknown`, `ERR too_long`, `ERR full` | The line isn't a command, it's too long, or the server has no room. The connection is closed |
 
 ## What's proved
-These are about the machine's own code, for calls that return. "Collide" means by the table above.
+These are about the machine's own code, and stop short of reading requests and wording replies.
+"Collide" means by the table above. Unless it says otherwise, each is about calls that return.
+
+**Changes**
 - A change is accepted exactly when it leaves every section in working order, with no collision at
   any angle, including across 360°. Then all of it is made, and otherwise nothing changes.
-- The timing is allowed at every speed up to the fastest that's reported, and at none above it.
+- A refusal names a real fault, in the lowest section that has one. It only names steps that are out
+  of order if nothing in that section collides.
+- LIMIT always finds an answer. Every speed up to it can be set, and none above it. Its `beyond:`
+  reason is a real collision at 0.1 more, in the lowest section that has one.
+- STOP and START change only whether their own section runs. SET touches no lump and no count.
+
+**Collisions and speed**
 - The motions planned for the lumps that a section holds never collide, even if their timings
   differ. The machine never runs faster than any of those plans was checked for.
-- A running section only diverts a lump that can't follow one that it holds. With the same timing,
-  it can always follow a cycle later, whatever the change in speed.
-- A stopped section never catches a lump.
+- The machine is at the set speed within two cycles, whatever timings change in that time. It gets
+  there at the next cut if that speed is lower, or if no lump is left that has an older timing.
+
+**Lumps**
+- The sections take turns at even steps. Only the one whose turn it is can catch a lump, which has
+  that section's timing, and keeps it.
+- A stopped section never catches a lump. A running one only diverts a lump that can't follow one
+  that it holds, and never does once all that it holds have its present timing.
 - Every lump that's cut is counted once, as a bottle, slumped, cracked, diverted or still forming.
+  It stops forming at the first cut after its mechanisms are home, two cycles after its own at most.
+- A finished lump is counted under the section that formed it, as slumped, cracked or a bottle by
+  the temperatures given above. Working out how hot it was is only tested.
+- ADVANCE runs just the cycles that were asked for.
+- Moving on to the next cut never panics, until there have been 2⁶³ − 1 cuts. That's the limit of a
+  run, and nonstop ADVANCE would take thousands of years to reach it.
 
 ## What's only tested
 - That those plans, which are in angles, keep the mechanisms apart in seconds while the speed
-  changes. Random live changes are replayed against a stopwatch model that has its own rules, which
-  also checks the tables of clearances and working order.
-- All of the heat, including which lumps slump or crack.
-- That the sections take turns, and that the machine keeps time with the clock.
-- Reading requests and wording replies, the margins in CLEARANCES, and many clients at once.
+  changes. Random live changes to 1 to 12 sections are replayed against a stopwatch model that has
+  its own rules, which also checks the tables of clearances and working order.
+- How the heat flows. HEAT's figures are compared with a separate model, at steady speeds.
+- That the machine keeps time with the clock.
+- Reading requests, calling the right part of the machine for each, and wording replies. The session
+  above is run as a test, and so is the table of starting angles.
+- The margins in CLEARANCES, and many clients at once.
+
+## What's checked as it runs
+A section's number is checked when a request is read, and again when it's used. The count of cuts is
+checked against its limit at each cut. Past it, ADVANCE would fail, and the clock would end the
+server.

@@ -108,8 +108,8 @@ pub fn Setup.limit(self) -> Limit {
   Limit { speed: allowed, reason }
 }
 
-// LIMIT and SET agree: just the speeds up to the fastest can be set, and the next is refused for
-// the reason that LIMIT gave.
+// LIMIT and SET agree: just the speeds up to the fastest can be set, and LIMIT's reason is a true
+// one for refusing the next.
 pub proof fn limit_is_what_can_be_set(setup: Setup, speed: Speed) {
   spec limit = setup.limit()
   claim setup.accepts([:speed(speed)]) == (speed <= limit.speed)
