@@ -217,6 +217,16 @@ test "HEAT's temperatures and kilojoules agree with a separate model" {
   })
 }
 
+test "glass that leaves the blow mold just warm enough isn't cracked, however many sections run" {
+  with_sections(each(1, 2, 12), () => {
+    for request in ["SET speed=8 all.blow_head.on=303", "ADVANCE 300"] {
+      expect ask(request) == "OK 0"
+    }
+
+    expect ask("HEAT").lines()[1].contains(" last=bottle parison_c=913 bottle_c=650 ")
+  })
+}
+
 test "each line of HEAT follows its own section's timing" {
   with_sections(12, () => {
     change = "SET 3.plunger.on=90 3.blank_mold.off=182 3.blow_head.on=10 3.blow_mold.off=80"
