@@ -192,28 +192,22 @@ fn field(line: Str, name: Str) -> F64 {
   word[name.size + 1..].to_float() else panic("{name} isn't a number")
 }
 
-// HEAT rounds its figures. The machine also cools its molds just once for each cut, so it strays
-// from the model by more when the cuts are further apart.
-fn expect_readings(line: Str, shift: Shift, seconds_a_cut: F64) {
+// HEAT rounds to a degree, or a tenth of a kilojoule. The rest allows for the model's own steps of
+// a millisecond, in which glass cools by 0.2 °C at most.
+fn expect_readings(line: Str, shift: Shift) {
   for (name, expected) in thermometer.readings(shift) {
-    allowed = if name.ends_with("_kj") {
-      0.05 + 0.04 * seconds_a_cut
-    } else {
-      0.5 + 0.6 * seconds_a_cut
-    }
-
+    allowed = if name.ends_with("_kj") { 0.05 + 0.03 } else { 0.5 + 0.2 }
     expect (field(line, name) - expected).abs() <= allowed
   }
 }
 
 test "HEAT's temperatures and kilojoules agree with a separate model" {
   sections = each(1, 2, 7, 12)
-  speed = each(6, 10, 12)
+  speed = each(1, 6, 10, 12)
   with_sections(sections, () => {
     for request in ["SET speed={speed}", "ADVANCE 20"] { expect ask(request) == "OK 0" }
 
-    shift = Shift { speed, cycles: 20, first_catch: 360 / sections }
-    expect_readings(ask("HEAT").lines()[1], shift, 60.0 / F64(speed * sections))
+    expect_readings(ask("HEAT").lines()[1], Shift { sections, speed, cycles: 20 })
   })
 }
 
@@ -234,12 +228,9 @@ test "each line of HEAT follows its own section's timing" {
 
     heat = ask("HEAT")
     contacts = Contacts { pressed: 90, released: 182, blown: 360 + 10, formed: 360 + 80 }
-    expect_readings(
-      heat.lines()[3],
-      Shift { speed: 10, cycles: 20, first_catch: 90, contacts },
-      0.5,
-    )
-    expect_readings(heat.lines()[4], Shift { speed: 10, cycles: 20, first_catch: 120 }, 0.5)
+    shift = Shift { sections: 12, speed: 10, cycles: 20 }
+    expect_readings(heat.lines()[3], Shift { ..shift, section: 3, contacts })
+    expect_readings(heat.lines()[4], Shift { ..shift, section: 4 })
   })
 }
 

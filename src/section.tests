@@ -85,3 +85,44 @@ test "a lump stays allowed its old speed after a slowdown, since its strokes may
   section.allow_speed(6)
   expect section.top_speeds() == [10, 6]
 }
+
+// One cycle in a section's life. With `is_shifted`, its lump is pressed and blown at other angles.
+data Turn { speed: SoundSpeed, is_running: Bool, is_shifted: Bool }
+
+type SoundSpeed = Speed where it <= 12
+type Cuts = Int where 1 <= it <= 12
+
+// The temperatures at the end of each turn, if the other sections' cuts divide it into parts.
+fn temperatures(turns: [Turn], cuts: Cuts) -> List<F64> {
+  shifted: List<(Event, Angle)> = [(on(:plunger), 100), (on(:blow_head), 10)]
+  var section = Section(), found = List<F64>()
+  for number, turn in turns {
+    var angles = timing.standard
+    if turn.is_shifted {
+      for (event, angle) in shifted { angles.set(event, angle) }
+    }
+
+    start = i128(number) * ticks_per_cycle
+    section.set_running(turn.is_running)
+    section.offer(Pass { caught_at: start, timing: angles, top_speed: 12 })
+    for cut in 0..cuts {
+      from = start + ticks_per_cycle * cut / cuts
+      section.run(from, start + ticks_per_cycle * (cut + 1) / cuts, turn.speed)
+    }
+
+    found.append([section.molds.blank_celsius, section.molds.blow_celsius])
+    if section.last_formed is some(glass) { found.append([glass.parison_celsius, glass.celsius]) }
+  }
+
+  found
+}
+
+test "a section's heat doesn't depend on how many others there are" (
+  turns: List<Turn>,
+  cuts: Cuts,
+) {
+  alone = temperatures(turns, 1)
+  among_others = temperatures(turns, cuts)
+  expect alone.size == among_others.size
+  for at, celsius in alone { expect (celsius - among_others[at]).abs() < 0.01 }
+}

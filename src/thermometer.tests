@@ -9,8 +9,15 @@ pub data Contacts {
   formed: Int = 360 + 74,
 }
 
-// Some cycles at a steady speed. A lump is caught in each, `first_catch` degrees after it begins.
-pub data Shift { speed: Int, cycles: Int, first_catch: Int, contacts: Contacts = Contacts {} }
+// A machine's first cycles, as one of its sections sees them. The speed is set at the start, so it
+// takes over from 10 cycles a minute at the first cut. Sections count from 1.
+pub data Shift {
+  sections: Int,
+  section: Int = 1,
+  speed: Int,
+  cycles: Int,
+  contacts: Contacts = Contacts {},
+}
 
 data ModelLump {
   celsius: F64 = 1_150.0,
@@ -29,25 +36,31 @@ fn flow(watts_a_degree: F64, from_celsius: F64, to_celsius: F64) -> F64 {
 pub fn readings(shift: Shift) -> List<(Text, F64)> {
   Contacts { pressed, released, blown, formed } = shift.contacts
   var lumps = List.filled(shift.cycles, ModelLump {}), blank = 450.0, blow = 450.0
-  for ms in 0..shift.cycles * 60_000 / shift.speed {
-    degrees = (2 * ms + 1) * shift.speed * 3 / 1_000  // halfway through this millisecond
+  first_cut = 360.0 / F64(shift.sections)
+  first_catch = first_cut * F64(shift.section)
+  end = 360.0 * F64(shift.cycles)
+  var turned = 0.0
+  while turned < end {
+    step = 0.006 * if turned < first_cut { 10.0 } else { F64(shift.speed) }
+    degrees = turned + step / 2.0  // halfway through this millisecond
+    turned += step
     blank -= flow(10.5, blank, 30.0) / 2_500.0
     blow -= flow(10.5, blow, 30.0) / 2_500.0
 
     for number, edit lump in lumps {
-      angle = degrees - shift.first_catch - number * 360
-      if pressed <= angle < released {
+      angle = degrees - first_catch - 360.0 * F64(number)
+      if F64(pressed) <= angle < F64(released) {
         joules = flow(24.0, lump.celsius, blank)
         blank += joules / 2_500.0
         lump.blank_joules += joules
         lump.celsius -= joules / 150.0
         lump.parison_celsius = lump.celsius
-      } else if blown <= angle < formed {
+      } else if F64(blown) <= angle < F64(formed) {
         joules = flow(40.0, lump.celsius, blow)
         blow += joules / 2_500.0
         lump.blow_joules += joules
         lump.celsius -= joules / 150.0
-      } else if 0 <= angle < formed {
+      } else if 0.0 <= angle < F64(formed) {
         joules = flow(3.0, lump.celsius, 30.0)
         lump.air_joules += joules
         lump.celsius -= joules / 150.0
@@ -55,8 +68,9 @@ pub fn readings(shift: Shift) -> List<(Text, F64)> {
     }
   }
 
-  // A lump is out when the takeout is home, which at 10 cycles a minute is after 527 degrees.
-  last = lumps[(shift.cycles * 360 - shift.first_catch - 527) / 360]
+  // A lump is out when the takeout is home, which is 450 ms after 500 degrees.
+  is_out_after = first_catch + 500.0 + 450.0 * 0.006 * F64(shift.speed)
+  last = lumps[((end - is_out_after) / 360.0).to_int() else panic("it's a number")]
   [
     ("blank_mold_c", blank),
     ("blow_mold_c", blow),
