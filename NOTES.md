@@ -21,7 +21,7 @@ SPEC.md is a brief, so these were decided without the owner.
 5. Every lump becomes one bottle, one reject or one diverted lump. None is lost or counted twice,
    and none is left forming.
 6. Glass that's left too hot is reported as slumped, and glass that's chilled too far as cracked,
-   under the section that formed it.
+   under the section that formed it. How many other sections there are makes no difference.
 7. The machine reaches the speed that's set.
 
 ## Other rules
@@ -34,7 +34,5 @@ SPEC.md is a brief, so these were decided without the owner.
 - A lump that's harmed twice counts under the first harm.
 - A lump is counted at the first cut after all of its mechanisms are home.
 - Every section starts out running, with empty molds at 450 °C.
-- The molds are cooled once for each cut, so temperatures are less exact when cuts are far apart:
-  by about 3 °C at 10 seconds a cut.
 - Stopping a stopped section, or starting a running one, succeeds and does nothing.
 - A blank line isn't a command, so it closes the connection. So do 30 minutes of silence.

@@ -32,8 +32,8 @@ the lines that are marked `>`, without the mark.
     total lumps=100 bottles=49 slumped=48 cracked=0 diverted=0 forming=3
     > HEAT
     OK 2
-    1 blank_mold_c=432 blow_mold_c=475 last=bottle parison_c=973 bottle_c=761 blank_kj=22.7 blow_kj=26.0 air_kj=9.6
-    2 blank_mold_c=427 blow_mold_c=393 last=slumped parison_c=973 bottle_c=787 blank_kj=22.8 blow_kj=20.3 air_kj=11.4
+    1 blank_mold_c=435 blow_mold_c=476 last=bottle parison_c=973 bottle_c=761 blank_kj=22.7 blow_kj=26.0 air_kj=9.6
+    2 blank_mold_c=430 blow_mold_c=394 last=slumped parison_c=973 bottle_c=787 blank_kj=22.8 blow_kj=20.3 air_kj=11.4
 
 The second SET is refused because the arm would still be swinging back past 360°, as the next cycle
 begins. The third is safe, but section 2 now blows too late to cool its bottles.

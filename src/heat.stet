@@ -31,10 +31,9 @@ pub type Contact = air | blank_mold | blow_mold
 
 pub data Molds { blank_celsius: F64 = preheated_celsius, blow_celsius: F64 = preheated_celsius }
 
-pub fn Molds.cool(edit self, time: Duration) {
-  share = share_lost(mold_to_air / mold_capacity, time)
-  @blank_celsius -= (@blank_celsius - air_celsius) * share
-  @blow_celsius -= (@blow_celsius - air_celsius) * share
+// Cools a mold that no glass is pressed or blown against.
+pub fn cool_idle_mold(edit celsius: F64, time: Duration) {
+  celsius -= (celsius - air_celsius) * share_lost(mold_to_air / mold_capacity, time)
 }
 
 pub data Glass {
@@ -45,6 +44,7 @@ pub data Glass {
   blow_joules: F64 = 0.0,
 }
 
+// This also covers what the air draws from the mold that the glass touches, but not from the other.
 pub fn Glass.cool(edit self, contact: Contact, time: Duration, edit molds: Molds) {
   match contact {
     :air => {
@@ -61,19 +61,39 @@ pub fn Glass.cool(edit self, contact: Contact, time: Duration, edit molds: Molds
   }
 }
 
-// Moves heat from the glass to a mold, and returns how many joules that was. This is exact for any
-// length of time, so the two never pass each other.
+// Moves heat from the glass to a mold, and from the mold to the air, and returns the joules that
+// left the glass. This is exact for any length of time, so it doesn't matter where the cuts divide
+// it.
 fn exchange(
   edit glass_celsius: F64,
   edit mold_celsius: F64,
   conductance: F64,
   time: Duration,
 ) -> F64 {
-  capacity = glass_capacity * mold_capacity / (glass_capacity + mold_capacity)
-  joules = (glass_celsius - mold_celsius) * capacity * share_lost(conductance / capacity, time)
-  glass_celsius -= joules / glass_capacity
-  mold_celsius += joules / mold_capacity
-  joules
+  glass_rate = conductance / glass_capacity
+  air_rate = mold_to_air / mold_capacity
+
+  // The heat above the air's temperature is in two parts, which each decay at a rate of their own.
+  // The fast one is the glass and the mold evening out, and the slow one is both cooling together.
+  sum = glass_rate + conductance / mold_capacity + air_rate
+  spread = (sum * sum - 4.0 * glass_rate * air_rate).sqrt()
+  fast_rate = (sum + spread) / 2.0
+  slow_rate = (sum - spread) / 2.0
+
+  // These are the glass's degrees in each part. Between them, they give the rate that it's cooling
+  // at now.
+  excess = glass_celsius - air_celsius
+  fast = (glass_rate * (glass_celsius - mold_celsius) - slow_rate * excess) / spread
+  slow = excess - fast
+
+  fast_drop = fast * share_lost(fast_rate, time)
+  slow_drop = slow * share_lost(slow_rate, time)
+  glass_celsius -= fast_drop + slow_drop
+
+  // In each part, the mold is as much cooler than the glass as it takes to draw heat at that rate.
+  mold_celsius -= fast_drop * (1.0 - fast_rate / glass_rate)
+  mold_celsius -= slow_drop * (1.0 - slow_rate / glass_rate)
+  (fast_drop + slow_drop) * glass_capacity
 }
 
 // How much of a difference in temperature is gone after some time.

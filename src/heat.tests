@@ -17,29 +17,49 @@ test "a lump that's harmed twice counts under the first harm" {
   expect outcome_at(800.0, 790.0) == :cracked
 }
 
-test "glass that's left in a mold comes to the same temperature as the mold" {
+test "glass that's left in a mold cools with it, until both are as cold as the air" {
   var glass = Glass {}, molds = Molds {}
-  glass.cool(:blank_mold, 1h, edit molds)
+  glass.cool(:blank_mold, 2m, edit molds)
+  expect 30.0 < molds.blank_celsius < glass.celsius < molds.blank_celsius + 10.0
 
-  expect is_near(glass.celsius, (1_150.0 * 150.0 + 450.0 * 2_500.0) / 2_650.0)
-  expect is_near(molds.blank_celsius, glass.celsius)
+  glass.cool(:blank_mold, 2h, edit molds)
+  expect is_near(glass.celsius, 30.0) and is_near(molds.blank_celsius, 30.0)
   expect molds.blow_celsius == 450.0
 }
 
 test "an idle mold cools to the air" {
-  var molds = Molds {}
-  molds.cool(2h)
-  expect is_near(molds.blank_celsius, 30.0) and is_near(molds.blow_celsius, 30.0)
+  var celsius = 450.0
+  cool_idle_mold(edit celsius, 2h)
+  expect is_near(celsius, 30.0)
 }
 
 test "all the heat that the glass loses is drawn by something" (steps: List<(Contact, u16)>) {
-  var glass = Glass {}, molds = Molds {}
-  for (contact, ms) in steps { glass.cool(contact, Duration.from_ms(ms), edit molds) }
+  var glass = Glass {}, molds = Molds {}, blank_to_air = 0.0, blow_to_air = 0.0
+  for (contact, ms) in steps {
+    time = Duration.from_ms(ms)
+    if contact is :blank_mold { blank_to_air += joules_to_air(glass, molds, contact, time) }
+    if contact is :blow_mold { blow_to_air += joules_to_air(glass, molds, contact, time) }
+    glass.cool(contact, time, edit molds)
+  }
 
   drawn = glass.air_joules + glass.blank_joules + glass.blow_joules
   expect is_near(drawn, (1_150.0 - glass.celsius) * 150.0)
-  expect is_near(glass.blank_joules, (molds.blank_celsius - 450.0) * 2_500.0)
-  expect is_near(glass.blow_joules, (molds.blow_celsius - 450.0) * 2_500.0)
+  expect is_near(glass.blank_joules, (molds.blank_celsius - 450.0) * 2_500.0 + blank_to_air)
+  expect is_near(glass.blow_joules, (molds.blow_celsius - 450.0) * 2_500.0 + blow_to_air)
+}
+
+// What a mold passes on to the air during a contact, added up by Simpson's rule.
+fn joules_to_air(take glass: Glass, take molds: Molds, contact: Contact, time: Duration) -> F64 {
+  slices = 1_000
+  var joules = 0.0
+  for at in 0..=slices {
+    weight = if at == 0 or at == slices { 1.0 } else if at % 2 == 1 { 4.0 } else { 2.0 }
+    celsius = if contact is :blank_mold { molds.blank_celsius } else { molds.blow_celsius }
+    joules += 10.5 * (celsius - 30.0) * weight / 3.0 * (time / slices).float_seconds()
+    glass.cool(contact, time / slices, edit molds)
+  }
+
+  joules
 }
 
 test "a contact draws the same heat however it's cut up" (contact: Contact, a: u16, b: u16) {
@@ -48,4 +68,6 @@ test "a contact draws the same heat however it's cut up" (contact: Contact, a: u
   for ms in [a, b] { split.cool(contact, Duration.from_ms(ms), edit split_molds) }
 
   expect is_near(whole.celsius, split.celsius)
+  expect is_near(whole_molds.blank_celsius, split_molds.blank_celsius)
+  expect is_near(whole_molds.blow_celsius, split_molds.blow_celsius)
 }

@@ -241,16 +241,35 @@ fn Section.draw_heat(edit self, from: Position, to: Position, speed: Speed) {
   claim @lumps.size == old @lumps.size
     and every at, lump in old @lumps { @lumps[at].pass == lump.pass }
 
+  // How far each mold has been worked out. Lumps come to a mold oldest first, and never together.
+  var blank_at = from, blow_at = from
   for edit lump in @lumps {
     for stage in lump.pass.stages() {
-      distance = min(stage.end, to) - max(stage.start, from)
-      if distance > 0 {
-        lump.glass.cool(stage.contact, cycle.time_for(Int(distance), speed), edit @molds)
+      if stage.end <= from or to <= stage.start { continue }
+      start: Position = max(stage.start, from)
+      end: Position = min(stage.end, to)
+      match stage.contact {
+        :air => {}
+        :blank_mold => {
+          heat.cool_idle_mold(edit @molds.blank_celsius, time_between(blank_at, start, speed))
+          blank_at = end
+        }
+        :blow_mold => {
+          heat.cool_idle_mold(edit @molds.blow_celsius, time_between(blow_at, start, speed))
+          blow_at = end
+        }
       }
+
+      lump.glass.cool(stage.contact, time_between(start, end, speed), edit @molds)
     }
   }
 
-  @molds.cool(cycle.time_for(Int(to - from), speed))
+  heat.cool_idle_mold(edit @molds.blank_celsius, time_between(blank_at, to, speed))
+  heat.cool_idle_mold(edit @molds.blow_celsius, time_between(blow_at, to, speed))
+}
+
+fn time_between(from: Position, to: Position, speed: Speed) -> Duration {
+  cycle.time_for(Int(to - from), speed)
 }
 
 // Counts the lumps whose passes are over.
