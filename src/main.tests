@@ -262,6 +262,19 @@ test "the machine runs by the clock, at the speed that's set" {
   })
 }
 
+test "the clock takes up a speed that was reached during an ADVANCE" {
+  with_live_server(() => {
+    expect ask("SET speed=1") == "OK 0"
+    wait(3s)
+    for request in ["SET speed=12", "ADVANCE 1"] { expect ask(request) == "OK 0" }
+    expect ask("STATUS") == "OK 1\nspeed=12.0 set_speed=12.0 sections=2 cycles=1 lumps=3"
+
+    // There's now a cut every 2.5 s, and not every 30 s.
+    wait(21s)
+    expect ask("STATUS") == "OK 1\nspeed=12.0 set_speed=12.0 sections=2 cycles=5 lumps=11"
+  })
+}
+
 test "it keeps time when a cut doesn't take a whole number of milliseconds" {
   sections = each(7, 11)
   scenarios.run(main, settings: ["--listen", "127.0.0.1:8090", "--sections", "{sections}"], () => {
