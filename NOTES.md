@@ -22,7 +22,7 @@ SPEC.md is a brief, so these were decided without the owner.
    and none is left forming.
 6. Glass that's left too hot is reported as slumped, and glass that's chilled too far as cracked,
    under the section that formed it. How many other sections there are makes no difference.
-7. The machine reaches the speed that's set.
+7. The machine reaches the speed that's set, and the clock turns it at the speed that it shows.
 
 ## Other rules
 - Two motions that only touch, with one ending as the other starts, don't collide.
@@ -34,5 +34,7 @@ SPEC.md is a brief, so these were decided without the owner.
 - A lump that's harmed twice counts under the first harm.
 - A lump is counted at the first cut after all of its mechanisms are home.
 - Every section starts out running, with empty molds at 450 °C.
+- ADVANCE doesn't hold up the clock. If it brings in a new speed, the rest of the way to the next cut
+  is turned at that speed.
 - Stopping a stopped section, or starting a running one, succeeds and does nothing.
 - A blank line isn't a command, so it closes the connection. So do 30 minutes of silence.

@@ -1,12 +1,16 @@
 // Carries out each command. Every one sees or changes the machine in a single step, so no other
 // client can come between its check and its change.
 import shared_state { SharedState }
+import tasks
 import ./machine { Machine }
 import ./protocol { Command }
 import ./reports
 import ./setup { Refusal }
 
 pub shared port Shared = SharedState<Machine>
+
+// Woken by each command that changes the machine.
+pub const machine_changed: tasks.Notify = tasks.Notify.new()
 
 // Returns the lines of the answer.
 pub fn run(command: Command) -> List<Text> fails Refusal {
@@ -34,6 +38,10 @@ fn report(lines: pure fn(Machine) -> List<Text> fails Refusal) -> List<Text> {
 }
 
 fn change(apply: pure fn(edit Machine) fails Refusal) -> List<Text> {
-  shared_state.change(Shared, (machine, _) => apply(edit machine))
+  shared_state.change(Shared, (machine, tx) => {
+    apply(edit machine)
+    tx.wake_all(machine_changed)
+  })
+
   []
 }
