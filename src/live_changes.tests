@@ -233,3 +233,22 @@ test "a timing is accepted exactly when the stopwatch finds it safe" {
 
   expect 2_000 < accepted < 18_000
 }
+
+test "at a steady speed, a lump is diverted exactly when the stopwatch finds the last in its way" {
+  var rng = random.new(2), pairs = 0, pauses = 0
+  for _ in 0..10_000 {
+    speed = random_speed(edit rng)
+    var run = Run { machine: Machine(1), seconds: [0.0] }
+    run.machine.change([:speed(speed)] + random_timing(edit rng, 0, speed)) catch _ { continue }
+    run.step()
+    run.machine.change(random_timing(edit rng, 0, speed)) catch _ { continue }
+    for _ in 0..4 { run.step() }
+
+    next = Catch { section: 0, cut: 2, timing: run.machine.setup.timings[0] }
+    expect run.pauses == if run.makes_way(run.catches[0], next) { 0 } else { 1 }
+    pairs += 1
+    pauses += run.pauses
+  }
+
+  expect 100 < pauses < pairs - 100
+}

@@ -146,6 +146,23 @@ test "STOP keeps glass from a section until START, and REPORT accounts for every
   })
 }
 
+test "after a slowdown, a lump's strokes still have the room that they had at the higher speed" {
+  // The arm is home at 365° at 10 cycles a minute, and at 350° at 5.
+  (first_speed, diverted) = each((10, 1), (5, 0))
+  with_sections(2, () => {
+    for request in [
+      "SET speed={first_speed} 2.arm.off=335 2.blow_head.on=10 2.blank_mold.on=5",
+      "ADVANCE 1",
+      "SET speed=5 2.blank_mold.on=0",
+      "ADVANCE 3",
+    ] {
+      expect ask(request) == "OK 0"
+    }
+
+    expect report_line(2).contains(" diverted={diverted} ")
+  })
+}
+
 fn stopped_sections() -> List<Int> {
   report = ask("REPORT")
   report.lines().filter_map(line => try line.cut_text(" stopped ").0.to_int())
