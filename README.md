@@ -68,6 +68,10 @@ be in working order, which may run on into the next cycle once the arm has start
 a lump that has the old one, the section diverts lumps until that one is out of the way. A new speed
 starts at the next cut, but a higher one waits for any lumps whose old timing can't take it.
 
+A lump's strokes are planned for the highest speed that it has been allowed, and a slowdown doesn't
+shorten that plan. So just after one, a lump may be counted late, or one may be diverted that would
+have fitted.
+
 **Heat.** Glass is cut at 1,150 °C. It loses heat to the blank mold from `plunger.on` to
 `blank_mold.off`, to the blow mold from `blow_head.on` to `blow_mold.off`, and otherwise to the air.
 It has to leave the blank mold at 880 to 1,010 °C and the blow mold at 650 to 780 °C. Hotter glass
@@ -102,7 +106,8 @@ lines, or one `ERR` line. Sections count from 1.
 
 ## What's proved
 These are about the machine's own code, and stop short of reading requests and wording replies.
-"Collide" means by the table above. Unless it says otherwise, each is about calls that return.
+"Collide" and "working order" mean by the program's own copies of the table and the list above.
+Unless it says otherwise, each is about calls that return.
 
 **Changes**
 - A change is accepted exactly when it leaves every section in working order, with no collision at
@@ -122,10 +127,10 @@ These are about the machine's own code, and stop short of reading requests and w
 **Lumps**
 - The sections take turns at even steps. Only the one whose turn it is can catch a lump, which has
   that section's timing, and keeps it.
-- A stopped section never catches a lump. A running one only diverts a lump that can't follow one
-  that it holds, and never does once all that it holds have its present timing.
+- A stopped section never catches a lump. A running one never diverts a lump once all that it holds
+  have its present timing.
 - Every lump that's cut is counted once, as a bottle, slumped, cracked, diverted or still forming.
-  It stops forming at the first cut after its mechanisms are home, two cycles after its own at most.
+  It stops forming at the first cut after its planned motions end, two cycles after its own at most.
 - A finished lump is counted under the section that formed it, as slumped, cracked or a bottle by
   the temperatures given above. Working out how hot it was is only tested.
 - ADVANCE runs just the cycles that were asked for.
@@ -136,8 +141,10 @@ These are about the machine's own code, and stop short of reading requests and w
 - That those plans, which are in angles, keep the mechanisms apart in seconds while the speed
   changes. Random live changes to 1 to 12 sections are replayed against a stopwatch model that has
   its own rules, which also checks the tables of clearances and working order.
-- How the heat flows. HEAT's figures are compared with a separate model, at steady speeds.
-- That the machine keeps time with the clock.
+- That at a steady speed, a change of timing only diverts a lump if the last one is in its way.
+- How the heat flows. HEAT's figures are compared with a separate model at steady speeds, and a
+  section's temperatures are checked not to depend on the number of sections.
+- That the machine keeps time with the clock, through changes of speed and ADVANCE.
 - Reading requests, calling the right part of the machine for each, and wording replies. The session
   above is run as a test, and so is the table of starting angles.
 - The margins in CLEARANCES, and many clients at once.
