@@ -2,6 +2,7 @@
 //
 // The glass and each mold have one temperature apiece, and heat flows in proportion to the
 // difference. Glass warms the molds and cooling air chills them, so they settle over some minutes.
+import ./cycle { Tenths }
 
 const air_celsius = 30.0
 const cut_celsius = 1_150.0
@@ -15,7 +16,7 @@ const mold_capacity = 2_500.0
 const glass_to_air = 3.0
 const glass_to_blank_mold = 24.0
 const glass_to_blow_mold = 40.0
-const mold_to_air = 10.5
+const mold_to_air = 10.5  // with its cooling at 100%
 
 // The glass has to leave each mold stiff enough to keep its shape, but not so chilled that it
 // cracks.
@@ -29,11 +30,36 @@ pub type Outcome = bottle | slumped | cracked
 // What's drawing heat from the glass.
 pub type Contact = air | blank_mold | blow_mold
 
-pub data Molds { blank_celsius: F64 = preheated_celsius, blow_celsius: F64 = preheated_celsius }
+pub type Mold = blank_mold | blow_mold
+
+// A percentage of the usual rate at which a mold loses heat to the air.
+pub type Percent = Tenths where 20 <= it <= 300
+
+pub data Cooling { blank_mold: Percent = 100, blow_mold: Percent = 100 }
+
+pub fn Cooling.percent(self, mold: Mold) -> Percent {
+  match mold {
+    :blank_mold => @blank_mold
+    :blow_mold => @blow_mold
+  }
+}
+
+pub data Molds {
+  blank_celsius: F64 = preheated_celsius,
+  blow_celsius: F64 = preheated_celsius,
+  cooling: Cooling = Cooling {},
+}
 
 // Cools a mold that no glass is pressed or blown against.
-pub fn cool_idle_mold(edit celsius: F64, time: Duration) {
-  celsius -= (celsius - air_celsius) * share_lost(mold_to_air / mold_capacity, time)
+pub fn Molds.cool_idle(edit self, mold: Mold, time: Duration) {
+  share = share_lost(cooling_rate(@cooling.percent(mold)), time)
+  edit celsius = if mold is :blank_mold { @blank_celsius } else { @blow_celsius }
+  celsius -= (celsius - air_celsius) * share
+}
+
+// How fast a mold's temperature falls toward the air's, as a share of the difference each second.
+fn cooling_rate(cooling: Percent) -> F64 {
+  mold_to_air / mold_capacity * (F64(cooling.units) / 1_000.0)
 }
 
 pub data Glass {
@@ -53,11 +79,22 @@ pub fn Glass.cool(edit self, contact: Contact, time: Duration, edit molds: Molds
       @air_joules += drop * glass_capacity
     }
     :blank_mold => {
-      @blank_joules += exchange(edit @celsius, edit molds.blank_celsius, glass_to_blank_mold, time)
+      @blank_joules += exchange(
+        edit @celsius,
+        edit molds.blank_celsius,
+        glass_to_blank_mold,
+        molds.cooling.blank_mold,
+        time,
+      )
       @parison_celsius = @celsius
     }
-    :blow_mold =>
-      @blow_joules += exchange(edit @celsius, edit molds.blow_celsius, glass_to_blow_mold, time)
+    :blow_mold => @blow_joules += exchange(
+      edit @celsius,
+      edit molds.blow_celsius,
+      glass_to_blow_mold,
+      molds.cooling.blow_mold,
+      time,
+    )
   }
 }
 
@@ -68,10 +105,11 @@ fn exchange(
   edit glass_celsius: F64,
   edit mold_celsius: F64,
   conductance: F64,
+  cooling: Percent,
   time: Duration,
 ) -> F64 {
   glass_rate = conductance / glass_capacity
-  air_rate = mold_to_air / mold_capacity
+  air_rate = cooling_rate(cooling)
 
   // The heat above the air's temperature is in two parts, which each decay at a rate of their own.
   // The fast one is the glass and the mold evening out, and the slow one is both cooling together.

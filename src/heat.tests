@@ -28,13 +28,23 @@ test "glass that's left in a mold cools with it, until both are as cold as the a
 }
 
 test "an idle mold cools to the air" {
-  var celsius = 450.0
-  cool_idle_mold(edit celsius, 2h)
-  expect is_near(celsius, 30.0)
+  var molds = Molds {}
+  molds.cool_idle(:blow_mold, 2h)
+  expect is_near(molds.blow_celsius, 30.0) and molds.blank_celsius == 450.0
 }
 
-test "all the heat that the glass loses is drawn by something" (steps: List<(Contact, u16)>) {
-  var glass = Glass {}, molds = Molds {}, blank_to_air = 0.0, blow_to_air = 0.0
+test "an idle mold with twice the cooling cools in half the time" (ms: u16) {
+  var molds = Molds { cooling: Cooling { blow_mold: 200 } }
+  molds.cool_idle(:blank_mold, Duration.from_ms(ms) * 2)
+  molds.cool_idle(:blow_mold, Duration.from_ms(ms))
+  expect is_near(molds.blank_celsius, molds.blow_celsius)
+}
+
+test "all the heat that the glass loses is drawn by something" (
+  steps: List<(Contact, u16)>,
+  cooling: Cooling,
+) {
+  var glass = Glass {}, molds = Molds { cooling }, blank_to_air = 0.0, blow_to_air = 0.0
   for (contact, ms) in steps {
     time = Duration.from_ms(ms)
     if contact is :blank_mold { blank_to_air += joules_to_air(glass, molds, contact, time) }
@@ -51,19 +61,27 @@ test "all the heat that the glass loses is drawn by something" (steps: List<(Con
 // What a mold passes on to the air during a contact, added up by Simpson's rule.
 fn joules_to_air(take glass: Glass, take molds: Molds, contact: Contact, time: Duration) -> F64 {
   slices = 1_000
+  percent = if contact is :blank_mold { molds.cooling.blank_mold } else { molds.cooling.blow_mold }
+  watts_a_degree = 10.5 * F64(percent.units) / 1_000.0
   var joules = 0.0
   for at in 0..=slices {
     weight = if at == 0 or at == slices { 1.0 } else if at % 2 == 1 { 4.0 } else { 2.0 }
     celsius = if contact is :blank_mold { molds.blank_celsius } else { molds.blow_celsius }
-    joules += 10.5 * (celsius - 30.0) * weight / 3.0 * (time / slices).float_seconds()
+    joules += watts_a_degree * (celsius - 30.0) * weight / 3.0 * (time / slices).float_seconds()
     glass.cool(contact, time / slices, edit molds)
   }
 
   joules
 }
 
-test "a contact draws the same heat however it's cut up" (contact: Contact, a: u16, b: u16) {
-  var whole = Glass {}, whole_molds = Molds {}, split = Glass {}, split_molds = Molds {}
+test "a contact draws the same heat however it's cut up" (
+  contact: Contact,
+  cooling: Cooling,
+  a: u16,
+  b: u16,
+) {
+  var whole = Glass {}, whole_molds = Molds { cooling }
+  var split = Glass {}, split_molds = Molds { cooling }
   whole.cool(contact, Duration.from_ms(Int(a) + b), edit whole_molds)
   for ms in [a, b] { split.cool(contact, Duration.from_ms(ms), edit split_molds) }
 

@@ -251,11 +251,11 @@ fn Section.draw_heat(edit self, from: Position, to: Position, speed: Speed) {
       match stage.contact {
         :air => {}
         :blank_mold => {
-          heat.cool_idle_mold(edit @molds.blank_celsius, time_between(blank_at, start, speed))
+          @molds.cool_idle(:blank_mold, time_between(blank_at, start, speed))
           blank_at = end
         }
         :blow_mold => {
-          heat.cool_idle_mold(edit @molds.blow_celsius, time_between(blow_at, start, speed))
+          @molds.cool_idle(:blow_mold, time_between(blow_at, start, speed))
           blow_at = end
         }
       }
@@ -264,8 +264,8 @@ fn Section.draw_heat(edit self, from: Position, to: Position, speed: Speed) {
     }
   }
 
-  heat.cool_idle_mold(edit @molds.blank_celsius, time_between(blank_at, to, speed))
-  heat.cool_idle_mold(edit @molds.blow_celsius, time_between(blow_at, to, speed))
+  @molds.cool_idle(:blank_mold, time_between(blank_at, to, speed))
+  @molds.cool_idle(:blow_mold, time_between(blow_at, to, speed))
 }
 
 fn time_between(from: Position, to: Position, speed: Speed) -> Duration {
