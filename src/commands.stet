@@ -22,6 +22,7 @@ pub fn run(command: Command) -> List<Text> fails Refusal {
     :status => report(machine => reports.status(machine))
     :report => report(machine => reports.production(machine.sections))
     :heat => report(machine => reports.temperatures(machine.sections))
+    :cooling => report(machine => reports.coolings(machine.setup))
     :check(edits) => report(machine => {
       _ = machine.setup.changed(edits)
       []

@@ -44,6 +44,13 @@ pub fn Cooling.percent(self, mold: Mold) -> Percent {
   }
 }
 
+pub fn Cooling.set(edit self, mold: Mold, percent: Percent) {
+  match mold {
+    :blank_mold => @blank_mold = percent
+    :blow_mold => @blow_mold = percent
+  }
+}
+
 pub data Molds {
   blank_celsius: F64 = preheated_celsius,
   blow_celsius: F64 = preheated_celsius,

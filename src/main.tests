@@ -360,3 +360,52 @@ test "a shutdown doesn't wait for an idle client, or for the next cut" {
     expect checkpoint().at - since.at < 1000
   })
 }
+
+// ## Cooling
+
+// The lines of a reply that's OK.
+fn answer(request: Str) -> List<Text> {
+  lines = ask(request).lines().map(line => copy line)
+  expect lines[0] == "OK {lines.size - 1}"
+  copy lines[1..]
+}
+
+fn carry_out(requests: [Str]) {
+  for request in requests { expect ask(request) == "OK 0" }
+}
+
+const usual_cooling: List<Text> = [
+  "1 blank_mold=100.0 blow_mold=100.0",
+  "2 blank_mold=100.0 blow_mold=100.0",
+]
+
+test "COOLING shows what SET last set, along with angles and speed" {
+  with_sections(2, () => {
+    carry_out(["CHECK all.blank_mold.cooling=50"])
+    expect answer("COOLING") == usual_cooling
+    expect ask("COOLING 1") == "ERR usage COOLING"
+
+    carry_out(["SET all.blank_mold.cooling=20.5 speed=11 2.blow_mold.cooling=150 1.arm.on=205"])
+    expect answer("COOLING")
+      == ["1 blank_mold=20.5 blow_mold=100.0", "2 blank_mold=20.5 blow_mold=150.0"]
+    expect arm_of(1) == "arm on=205.0 off=274.0"
+    expect ask("STATUS").contains(" set_speed=11.0 ")
+  })
+}
+
+test "a change that's refused leaves the cooling, the angles and the speed as they were" {
+  command = each("SET", "CHECK")
+  start = "{command} {each("", "speed=10.5 1.arm.on=205 2.blank_mold.cooling=50")}"
+  with_sections(2, () => {
+    expect ask("{start} 1.blow_mold.cooling=150 2.arm.on=190")
+      == "ERR collision section=2 at=190.0 arm blank_mold"
+    for percent in ["19.9", "300.1", "100.25"] {
+      expect ask("{start} 1.blow_mold.cooling={percent}") == "ERR bad cooling"
+    }
+
+    expect ask("{start} 1.arm.cooling=100") == "ERR bad setting"
+    expect answer("COOLING") == usual_cooling
+    expect arm_of(1) == "arm on=200.0 off=274.0"
+    expect ask("STATUS").contains(" set_speed=10.0 ")
+  })
+}

@@ -1,5 +1,6 @@
 // Parses a line into a command. README.md lists the commands.
 import ./cycle { Angle, Speed, Tenths }
+import ./heat { Mold, Percent }
 import ./mechanisms { Mechanism }
 import ./setup { Edit, Scope, SectionCount }
 import ./timing { Edge, Event }
@@ -15,13 +16,14 @@ pub type Command =
   | status
   | report
   | heat
+  | cooling
   | check(List<Edit>)
   | set(List<Edit>)
   | stop(section: Size)
   | start(section: Size)
   | advance(Cycles)
 
-pub type Expected = section | setting | angle | speed | cycles
+pub type Expected = section | setting | angle | speed | cooling | cycles
 
 pub type ParseError =
   | unknown  // The line doesn't begin with a command.
@@ -37,6 +39,7 @@ const forms: List<Text> = [
   "STATUS",
   "REPORT",
   "HEAT",
+  "COOLING",
   "CHECK setting=value ...",
   "SET setting=value ...",
   "STOP section",
@@ -56,6 +59,7 @@ pub fn parse(line: [u8], sections: SectionCount) -> Command {
     ["status"] => :status
     ["report"] => :report
     ["heat"] => :heat
+    ["cooling"] => :cooling
     ["check", _, ..] => :check(words[1..].map(word => parse_edit(word, sections)))
     ["set", _, ..] => :set(words[1..].map(word => parse_edit(word, sections)))
     ["stop", section] => :stop(parse_section(section, sections))
@@ -70,11 +74,16 @@ fn form_of(word: Str) -> Text? {
   forms.first_where(form => form.cut(' ').0.equals_no_case_ascii(word))
 }
 
-// Reads a word such as `speed=10.5`, `2.arm.on=205` or `all.arm.on=205`.
+// Reads a word such as `speed=10.5`, `2.arm.on=205` or `all.blow_mold.cooling=150`.
 fn parse_edit(word: Str, sections: SectionCount) -> Edit {
   (name, some(value)) = word.cut('=') else fail ParseError.bad(:setting)
   match name.split('.').list()[..] {
     ["speed"] => :speed(parse_speed(value) else fail ParseError.bad(:speed))
+    [scope, mold, "cooling"] => :cooling(
+      parse_scope(scope, sections),
+      Mold.from_name(mold) else fail ParseError.bad(:setting),
+      parse_percent(value) else fail ParseError.bad(:cooling),
+    )
     [scope, mechanism, edge] => :angle(
       parse_scope(scope, sections),
       parse_event(mechanism, edge) else fail ParseError.bad(:setting),
@@ -102,3 +111,4 @@ fn parse_event(mechanism: Str, edge: Str) -> Event? {
 fn parse_cycles(word: Str) -> Cycles? { Cycles.of(try word.parse_digits(10)) }
 fn parse_speed(word: Str) -> Speed? { Speed.of(try Tenths.read(word)) }
 fn parse_angle(word: Str) -> Angle? { Angle.of(try Tenths.read(word)) }
+fn parse_percent(word: Str) -> Percent? { Percent.of(try Tenths.read(word)) }

@@ -15,6 +15,20 @@ test "a number that's out of range or too precise is refused, and not rounded" {
   expect parse_line("ADVANCE {each("0", "1001", "1.5")}") fails :bad(:cycles)
 }
 
+test "a cooling is from 20 to 300, with one decimal place at most" {
+  expect parse_line("SET all.blank_mold.cooling=20 6.Blow_Mold.COOLING=300.0")
+    == :set([:cooling(:every_section, :blank_mold, 20), :cooling(:section(5), :blow_mold, 300)])
+
+  percent = each("19.9", "300.1", "100.25", "-100", "", "100%")
+  expect parse_line("SET 1.blow_mold.cooling={percent}") fails :bad(:cooling)
+}
+
+test "only a mold of a section has a cooling" {
+  name = each("1.arm.cooling", "blow_mold.cooling", "1.cooling", "cooling")
+  expect parse_line("SET {name}={each(100, 19)}") fails :bad(:setting)
+  expect parse_line("SET 7.blow_mold.cooling=100") fails :bad(:section)
+}
+
 test "a section has to exist" {
   section = each("0", "7", "-1", "x", "99999999999999999999")
   expect parse_line("{each("TIMING", "CLEARANCES", "STOP", "START")} {section}") fails :bad(

@@ -86,6 +86,15 @@ fn heat_drawn(glass: Glass) -> Text {
 
 fn kilojoules(joules: F64) -> Text { (joules / 1_000.0).to_fixed(1) }
 
+pub fn coolings(setup: Setup) -> List<Text> {
+  var lines = List<Text>()
+  for at, cooling in setup.coolings {
+    lines.push("{at + 1} blank_mold={cooling.blank_mold} blow_mold={cooling.blow_mold}")
+  }
+
+  lines
+}
+
 pub fn refusal(reason: Refusal) -> Text {
   section = "section={reason.section + 1}"
   match reason.fault {

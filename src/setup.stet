@@ -1,5 +1,6 @@
-// What the engineers have set: the speed, and each section's timing.
+// What the engineers have set: the speed, and each section's timing and cooling.
 import ./cycle { Angle, Speed, Tenths }
+import ./heat { Cooling, Mold, Percent }
 import ./timing { Event, Fault, Timing }
 
 const max_sections = 12
@@ -8,20 +9,29 @@ pub type SectionCount = Int where 1 <= it <= max_sections
 
 const standard_speed: Speed = 10
 
-pub type Setup { pub readonly speed: Speed, pub readonly timings: List<Timing> }
-  where 1 <= timings.size <= max_sections
+pub type Setup {
+  pub readonly speed: Speed,
+  pub readonly timings: List<Timing>,
+  pub readonly coolings: List<Cooling>,
+} where 1 <= timings.size <= max_sections and coolings.size == timings.size
   // **No collisions.** This covers stopped sections too, so one can always be started.
   claim are_sound(@timings, @speed)
 
 pub fn Setup.new(sections: SectionCount) -> Setup {
   claim result.timings.size == sections
 
-  Setup { speed: standard_speed, timings: List.filled(sections, timing.standard) }
+  Setup {
+    speed: standard_speed,
+    timings: List.filled(sections, timing.standard),
+    coolings: List.filled(sections, Cooling {}),
+  }
 }
 
 // Here and in the rest of the machine, sections count from 0.
 pub type Scope = every_section | section(Size)
-pub type Edit = speed(Speed) | angle(Scope, Event, Angle)
+pub type Edit = speed(Speed) | angle(Scope, Event, Angle) | cooling(Scope, Mold, Percent)
+
+fn Scope.covers(self, section: Size) -> Bool { self is :every_section or self == :section(section) }
 
 pub data Refusal { section: Size, fault: Fault }
 
@@ -63,7 +73,10 @@ pub fn Setup.changed(self, edits: [Edit]) -> Setup fails Refusal {
   timings =
     List.filled_by(@timings.size, section => edited_timing(@timings[section], section, edits))
   if refusal(timings, speed) is some(found) { fail found }
-  Setup { speed, timings }
+
+  coolings =
+    List.filled_by(@coolings.size, section => edited_cooling(@coolings[section], section, edits))
+  Setup { speed, timings, coolings }
 }
 
 // `reason` is why the next speed up would be refused.
@@ -169,7 +182,17 @@ fn edited_timing(before: Timing, section: Size, edits: [Edit]) -> Timing {
   var edited = before
   for each_edit in edits {
     :angle(scope, event, angle) = each_edit else continue
-    if scope is :every_section or scope == :section(section) { edited.set(event, angle) }
+    if scope.covers(section) { edited.set(event, angle) }
+  }
+
+  edited
+}
+
+fn edited_cooling(before: Cooling, section: Size, edits: [Edit]) -> Cooling {
+  var edited = before
+  for each_edit in edits {
+    :cooling(scope, mold, percent) = each_edit else continue
+    if scope.covers(section) { edited.set(mold, percent) }
   }
 
   edited

@@ -14,6 +14,20 @@ test "an edit reaches the sections that it names, and a later one wins" {
   expect setup.speed == 11
 }
 
+test "a cooling reaches just the molds that it names, and a later one wins" {
+  setup = Setup(3).changed([
+    :cooling(:section(0), :blow_mold, 20),
+    :cooling(:every_section, :blow_mold, 150),
+    :cooling(:section(2), :blow_mold, 300),
+    :cooling(:section(1), :blank_mold, 50),
+  ])
+  expect setup.coolings == [
+    Cooling { blow_mold: 150 },
+    Cooling { blank_mold: 50, blow_mold: 150 },
+    Cooling { blow_mold: 300 },
+  ]
+}
+
 test "one section's collision refuses the change for all of them" {
   expect Setup(3).changed([:speed(11), :angle(:section(1), on(:arm), 190)]) fails Refusal {
     section: 1,
