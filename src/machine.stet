@@ -66,7 +66,8 @@ pub fn Machine.new(sections: SectionCount) -> Machine {
   Machine { setup, sections: List.filled(sections, Section()), speed: setup.speed }
 }
 
-// A new timing starts with each section's next lump, and a new speed with the next cut.
+// A new timing starts with each section's next lump, a new cooling at its next turn, and a new
+// speed with the next cut.
 pub fn Machine.change(edit self, edits: [Edit]) {
   // **Whole changes.** One that's refused leaves no trace.
   claim succeeds == (old @setup).accepts(edits)
@@ -195,6 +196,7 @@ pub fn Machine.step(edit self) {
   prove every lump in @sections[turn].lumps { lump.pass.caught_at <= last_cut }
 
   @cuts += 1
+  @sections[turn].set_cooling(@setup.coolings[turn])
   @sections[turn].offer(Pass {
     caught_at: position,
     timing: @setup.timings[turn],

@@ -1,5 +1,6 @@
 import ./section { Tally }
 import ./timing { off, on }
+import ./heat
 
 fn Machine.tallies(self) -> List<Tally> { @sections.map(section => section.tally) }
 
@@ -148,4 +149,31 @@ test "the first lump's temperatures agree with a separate calculation" {
   // These come from integrating the same heat flows in steps of 10 microseconds.
   expect (glass.parison_celsius - 962.1).abs() < 0.5
   expect (glass.celsius - 726.2).abs() < 0.5
+}
+
+test "a cooling acts on the glass that's already in the section" {
+  var usual = Machine(1)
+  usual.advance(1)
+  var chilled = copy usual
+  chilled.change([:cooling(:every_section, :blow_mold, 300)])
+  usual.advance(2)
+  chilled.advance(2)
+
+  // This lump was caught before the change, and was in the blow mold at the next turn.
+  usual_glass = usual.sections[0].last_formed else panic("the first lump is out")
+  chilled_glass = chilled.sections[0].last_formed else panic("the first lump is out")
+  expect chilled_glass.parison_celsius == usual_glass.parison_celsius
+  expect chilled_glass.celsius < usual_glass.celsius
+}
+
+test "a change of cooling diverts no lump, and delays no speed" {
+  var machine = Machine(each(1, 7, 12))
+  for cut in 0..40 {
+    (speed, percent): (Speed, heat.Percent) = if cut % 3 == 0 { (13.3, 300) } else { (8, 20) }
+    machine.change([:speed(speed), :cooling(:every_section, :blank_mold, percent)])
+    machine.step()
+    expect machine.speed == speed
+  }
+
+  expect machine.tallies().all(tally => tally.diverted == 0)
 }

@@ -409,3 +409,42 @@ test "a change that's refused leaves the cooling, the angles and the speed as th
     expect ask("STATUS").contains(" set_speed=10.0 ")
   })
 }
+
+test "HEAT agrees with a separate model at any cooling, in just the section that has it" {
+  sections = each(2, 7)
+  (blank_percent, blow_percent) = each((20, 300), (300, 20), (75, 150))
+  with_sections(sections, () => {
+    change = "SET 2.blank_mold.cooling={blank_percent} 2.blow_mold.cooling={blow_percent}"
+    carry_out([change, "ADVANCE 20"])
+
+    heat = answer("HEAT")
+    shift = Shift { sections, speed: 10, cycles: 20 }
+    expect_readings(heat[0], shift)
+    expect_readings(heat[1], Shift { ..shift, section: 2, blank_percent, blow_percent })
+  })
+}
+
+test "a cooling starts at the section's own next turn" {
+  with_sections(2, () => {
+    carry_out(["SET all.blank_mold.cooling=300 all.blow_mold.cooling=300", "ADVANCE 1"])
+    expect answer("HEAT")
+      == ["1 blank_mold_c=439 blow_mold_c=429", "2 blank_mold_c=440 blow_mold_c=440"]
+  })
+}
+
+// Section 2 runs for 100 cycles, and then stands for 100 with the least cooling.
+fn stand_warm() {
+  carry_out([
+    "ADVANCE 100",
+    "STOP 2",
+    "SET 2.blank_mold.cooling=20 2.blow_mold.cooling=20",
+    "ADVANCE 100",
+  ])
+}
+
+test "less cooling keeps a stopped section warm" {
+  with_sections(2, () => {
+    stand_warm()
+    expect answer("HEAT")[1].starts_with("2 blank_mold_c=269 blow_mold_c=298 ")
+  })
+}

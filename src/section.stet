@@ -1,6 +1,6 @@
 // One section at work: the lumps that it holds, and what became of the others.
 import ./cycle { Position, Speed, ticks_per_cycle }
-import ./heat { Glass, Molds, Outcome }
+import ./heat { Cooling, Glass, Molds, Outcome }
 import ./pass { Pass, are_apart }
 import ./timing { Timing }
 
@@ -189,6 +189,9 @@ pub fn Section.new() -> Section { Section {} }
 
 // A section that's stopped still finishes the lumps that it has.
 pub fn Section.set_running(edit self, is_running: Bool) { @is_running = is_running }
+
+// Unlike a timing, a cooling doesn't go with a lump, so it acts on the glass that's already here.
+pub fn Section.set_cooling(edit self, cooling: Cooling) { @molds.cooling = cooling }
 
 // Catches a lump that has just been cut, or lets it go by.
 pub fn Section.offer(edit self, new_pass: Pass) {

@@ -87,7 +87,7 @@ test "a lump stays allowed its old speed after a slowdown, since its strokes may
 }
 
 // One cycle in a section's life. With `is_shifted`, its lump is pressed and blown at other angles.
-data Turn { speed: SoundSpeed, is_running: Bool, is_shifted: Bool }
+data Turn { speed: SoundSpeed, cooling: Cooling, is_running: Bool, is_shifted: Bool }
 
 type SoundSpeed = Speed where it <= 12
 type Cuts = Int where 1 <= it <= 12
@@ -104,6 +104,7 @@ fn temperatures(turns: [Turn], cuts: Cuts) -> List<F64> {
 
     start = i128(number) * ticks_per_cycle
     section.set_running(turn.is_running)
+    section.set_cooling(turn.cooling)
     section.offer(Pass { caught_at: start, timing: angles, top_speed: 12 })
     for cut in 0..cuts {
       from = start + ticks_per_cycle * cut / cuts

@@ -10,13 +10,16 @@ pub data Contacts {
 }
 
 // A machine's first cycles, as one of its sections sees them. The speed is set at the start, so it
-// takes over from 10 cycles a minute at the first cut. Sections count from 1.
+// takes over from 10 cycles a minute at the first cut. So is the cooling, which takes over from
+// 100% at the section's first turn. Sections count from 1.
 pub data Shift {
   sections: Int,
   section: Int = 1,
   speed: Int,
   cycles: Int,
   contacts: Contacts = Contacts {},
+  blank_percent: Int = 100,
+  blow_percent: Int = 100,
 }
 
 data ModelLump {
@@ -44,8 +47,14 @@ pub fn readings(shift: Shift) -> List<(Text, F64)> {
     step = 0.006 * if turned < first_cut { 10.0 } else { F64(shift.speed) }
     degrees = turned + step / 2.0  // halfway through this millisecond
     turned += step
-    blank -= flow(10.5, blank, 30.0) / 2_500.0
-    blow -= flow(10.5, blow, 30.0) / 2_500.0
+    (blank_percent, blow_percent) = if degrees < first_catch {
+      (100, 100)
+    } else {
+      (shift.blank_percent, shift.blow_percent)
+    }
+
+    blank -= flow(0.105 * F64(blank_percent), blank, 30.0) / 2_500.0
+    blow -= flow(0.105 * F64(blow_percent), blow, 30.0) / 2_500.0
 
     for number, edit lump in lumps {
       angle = degrees - first_catch - 360.0 * F64(number)
