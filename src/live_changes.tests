@@ -4,6 +4,7 @@
 // that the machine really ran at, and it has its own list of what can hit what.
 import random
 import ./cycle { Speed, Tenths }
+import ./heat { Mold, Percent }
 import ./machine { Machine }
 import ./mechanisms { Mechanism }
 import ./setup { Edit, SectionCount }
@@ -48,6 +49,38 @@ fn random_timing(edit rng: random.Rng, section: Size, speed: Speed) -> List<Edit
 
 fn random_angle(edit rng: random.Rng, section: Size) -> Edit {
   :angle(:section(section), process[rng.below(process.size)].0, Tenths.units(rng.below(3_600)))
+}
+
+fn random_percent(edit rng: random.Rng) -> Percent { Tenths.units(200 + rng.below(2_801)) }
+
+// A change that will be accepted, which gives each section a timing and a cooling of its own.
+pub fn random_setup(edit rng: random.Rng, sections: SectionCount) -> List<Edit> {
+  speed = random_speed(edit rng)
+  var edits: List<Edit> = [:speed(speed)]
+  for section in 0..sections {
+    edits.append(random_sound_timing(edit rng, section, speed))
+    for mold in Mold.all {
+      edits.push(:cooling(:section(section), mold, random_percent(edit rng)))
+    }
+  }
+
+  edits
+}
+
+fn random_sound_timing(edit rng: random.Rng, section: Size, speed: Speed) -> List<Edit> {
+  loop {
+    edits = random_timing(edit rng, section, speed)
+    if timing_after(edits).fault(speed) is none { return edits }
+  }
+}
+
+fn timing_after(edits: [Edit]) -> Timing {
+  var angles = timing.standard
+  for each_edit in edits {
+    if each_edit is :angle(_, event, angle) { angles.set(event, angle) }
+  }
+
+  angles
 }
 
 fn random_change(edit rng: random.Rng, machine: Machine) -> List<Edit> {
@@ -218,11 +251,7 @@ test "a timing is accepted exactly when the stopwatch finds it safe" {
     var edits = random_timing(edit rng, 0, speed)
     for _ in 0..rng.below(3) { edits.push(random_angle(edit rng, 0)) }
 
-    var angles = timing.standard
-    for each_edit in edits {
-      if each_edit is :angle(_, event, angle) { angles.set(event, angle) }
-    }
-
+    angles = timing_after(edits)
     seconds = List.filled_by(5 * sections, cut => F64(cut) * 600.0 / F64(speed.units * sections))
     run = Run { machine: Machine(sections), seconds }
     lump = Catch { section: 0, cut: 0, timing: angles }

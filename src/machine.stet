@@ -103,7 +103,7 @@ pub fn Machine.time_between_cuts(self) -> Duration {
 }
 
 // Where the shared cycle stands at a cut.
-fn position_of(cut: Int, sections: SectionCount) -> Position {
+pub fn position_of(cut: Int, sections: SectionCount) -> Position {
   require cut >= 0
 
   // The turns are evenly spaced, to the tick below.
