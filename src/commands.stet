@@ -2,6 +2,7 @@
 // client can come between its check and its change.
 import shared_state { SharedState }
 import tasks
+import ./forecast
 import ./machine { Machine }
 import ./protocol { Command }
 import ./reports
@@ -27,6 +28,7 @@ pub fn run(command: Command) -> List<Text> fails Refusal {
       _ = machine.setup.changed(edits)
       []
     })
+    :forecast(edits) => report(machine => reports.forecasts(forecast.try_change(machine, edits)))
     :set(edits) => change(machine => machine.change(edits))
     :stop(section) => change(machine => machine.set_running(section, false))
     :start(section) => change(machine => machine.set_running(section, true))

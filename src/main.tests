@@ -2,6 +2,7 @@
 import sim
 import tasks
 import server/scenarios { checkpoint, send_sigterm, wait, write_bytes }
+import ./heat { Mold, Percent }
 import ./thermometer { Contacts, Shift }
 
 with scenarios
@@ -394,7 +395,7 @@ test "COOLING shows what SET last set, along with angles and speed" {
 }
 
 test "a change that's refused leaves the cooling, the angles and the speed as they were" {
-  command = each("SET", "CHECK")
+  command = each("SET", "CHECK", "FORECAST")
   start = "{command} {each("", "speed=10.5 1.arm.on=205 2.blank_mold.cooling=50")}"
   with_sections(2, () => {
     expect ask("{start} 1.blow_mold.cooling=150 2.arm.on=190")
@@ -446,5 +447,135 @@ test "less cooling keeps a stopped section warm" {
   with_sections(2, () => {
     stand_warm()
     expect answer("HEAT")[1].starts_with("2 blank_mold_c=269 blow_mold_c=298 ")
+  })
+}
+
+// ## FORECAST
+
+test "FORECAST says what the glass would come to, with a change or without, and changes nothing" {
+  with_sections(2, () => {
+    expect answer("FORECAST") == [
+      "1 settles=bottle parison_c=956 bottle_c=732 bottles=99 slumped=0 cracked=0 diverted=0",
+      "2 settles=bottle parison_c=956 bottle_c=732 bottles=98 slumped=0 cracked=0 diverted=0",
+    ]
+    expect answer("FORECAST speed=13.3") == [
+      "1 settles=slumped parison_c=1001 bottle_c=817 bottles=0 slumped=99 cracked=0 diverted=0",
+      "2 settles=slumped parison_c=1001 bottle_c=817 bottles=0 slumped=98 cracked=0 diverted=0",
+    ]
+    expect answer("STATUS") == ["speed=10.0 set_speed=10.0 sections=2 cycles=0 lumps=0"]
+  })
+}
+
+test "once the change is made, the machine does what FORECAST said" {
+  change = "speed=13.3 all.blow_mold.cooling=200"
+  with_sections(2, () => {
+    expect answer("FORECAST {change}") == [
+      "1 settles=bottle parison_c=1001 bottle_c=766 bottles=85 slumped=14 cracked=0 diverted=0",
+      "2 settles=bottle parison_c=1001 bottle_c=766 bottles=85 slumped=13 cracked=0 diverted=0",
+    ]
+    expect answer("COOLING") == usual_cooling
+
+    carry_out(["SET {change}", "ADVANCE 100"])
+    expect report_line(1).contains(" bottles=85 slumped=14 cracked=0 diverted=0 ")
+    expect report_line(2).contains(" bottles=85 slumped=13 cracked=0 diverted=0 ")
+    expect answer("COOLING")
+      == ["1 blank_mold=100.0 blow_mold=200.0", "2 blank_mold=100.0 blow_mold=200.0"]
+
+    carry_out(["ADVANCE 900"])
+    expect answer("HEAT")[0]
+      == "1 blank_mold_c=438 blow_mold_c=349 last=bottle parison_c=1001 bottle_c=766 "
+        + "blank_kj=19.2 blow_kj=30.2 air_kj=8.1"
+  })
+}
+
+test "FORECAST counts what a stopped section would crack as it warms up, and leaves it stopped" {
+  with_sections(2, () => {
+    carry_out(["ADVANCE 100", "STOP 2", "ADVANCE 100"])
+    expect answer("FORECAST") == [
+      "1 settles=bottle parison_c=956 bottle_c=732 bottles=100 slumped=0 cracked=0 diverted=0",
+      "2 settles=bottle parison_c=956 bottle_c=732 bottles=76 slumped=0 cracked=22 diverted=0",
+    ]
+    expect report_line(2)
+      == "2 stopped lumps=200 bottles=100 slumped=0 cracked=0 diverted=100 forming=0"
+  })
+}
+
+test "FORECAST shows that a section that was kept warm would crack fewer" {
+  with_sections(2, () => {
+    stand_warm()
+    expect answer("FORECAST 2.blank_mold.cooling=100 2.blow_mold.cooling=100")[1]
+      == "2 settles=bottle parison_c=956 bottle_c=732 bottles=95 slumped=0 cracked=3 diverted=0"
+  })
+}
+
+test "FORECAST counts a lump that a change of timing would divert" {
+  with_sections(2, () => {
+    carry_out(["SET 2.arm.off=335 2.blow_head.on=10 2.blank_mold.on=5", "ADVANCE 1"])
+    expect answer("FORECAST 2.arm.off=274 2.blank_mold.on=0")[1].ends_with(" diverted=1")
+  })
+}
+
+type Pair = Int where 1 <= it <= 2
+type Gear = Int where 5 <= it <= 14
+
+// Something that an engineer does to a machine with two sections. Some of these are refused.
+type Action = stop(Pair) | start(Pair) | advance(u8) | set(Setting)
+
+type Setting = speed(Gear) | cooling(Pair, Mold, Percent) | late_arm(Pair) | usual_arm(Pair)
+type Actions = List<Action> where it.size <= 12
+type Settings = List<Setting> where it.size <= 4
+
+fn Setting.words(self) -> Text {
+  match self {
+    :speed(speed) => "speed={speed}"
+    :cooling(at, mold, percent) => "{at}.{mold.name}.cooling={percent}"
+    :late_arm(at) => "{at}.arm.off=335 {at}.blow_head.on=10 {at}.blank_mold.on=5"
+    :usual_arm(at) => "{at}.arm.off=274 {at}.blow_head.on=316 {at}.blank_mold.on=0"
+  }
+}
+
+fn Action.request(self) -> Text {
+  match self {
+    :stop(at) => "STOP {at}"
+    :start(at) => "START {at}"
+    :advance(cycles) => "ADVANCE {cycles}"
+    :set(setting) => "SET {setting.words()}"
+  }
+}
+
+fn all_that_shows() -> List<Text> {
+  ["STATUS", "REPORT", "HEAT", "COOLING", "TIMING 1", "TIMING 2"].map(request => ask(request))
+}
+
+test "whatever was done before, FORECAST changes nothing and comes true" (
+  actions: Actions,
+  settings: Settings,
+) {
+  change = settings.map(setting => setting.words()).join(" ")
+  with_sections(2, () => {
+    for action in actions { _ = ask(action.request()) }
+    shown = all_that_shows()
+    reply = ask("FORECAST {change}")
+    expect all_that_shows() == shown
+
+    before = answer("REPORT")
+    if not settings.is_empty() {
+      expect ask("SET {change}") == if reply.starts_with("ERR") { reply } else { "OK 0" }
+    }
+
+    if reply.starts_with("ERR") { return }
+    carry_out(["START 1", "START 2", "ADVANCE 100"])
+    after = answer("REPORT")
+    for _ in 0..5 { carry_out(["ADVANCE 1000"]) }
+    heat = answer("HEAT")
+
+    for at, line in reply.lines()[1..] {
+      for name in ["bottles", "slumped", "cracked", "diverted"] {
+        expect field(line, name) == field(after[at], name) - field(before[at], name)
+      }
+
+      settled = line.cut('=').1?.cut_text(" bottles=").0 else panic("a short line: {line}")
+      expect heat[at].contains(" last={settled} ")
+    }
   })
 }

@@ -19,6 +19,7 @@ pub type Command =
   | cooling
   | check(List<Edit>)
   | set(List<Edit>)
+  | forecast(List<Edit>)
   | stop(section: Size)
   | start(section: Size)
   | advance(Cycles)
@@ -42,6 +43,7 @@ const forms: List<Text> = [
   "COOLING",
   "CHECK setting=value ...",
   "SET setting=value ...",
+  "FORECAST [setting=value ...]",
   "STOP section",
   "START section",
   "ADVANCE cycles",
@@ -60,8 +62,9 @@ pub fn parse(line: [u8], sections: SectionCount) -> Command {
     ["report"] => :report
     ["heat"] => :heat
     ["cooling"] => :cooling
-    ["check", _, ..] => :check(words[1..].map(word => parse_edit(word, sections)))
-    ["set", _, ..] => :set(words[1..].map(word => parse_edit(word, sections)))
+    ["check", _, ..] => :check(parse_edits(words[1..], sections))
+    ["set", _, ..] => :set(parse_edits(words[1..], sections))
+    ["forecast", ..] => :forecast(parse_edits(words[1..], sections))
     ["stop", section] => :stop(parse_section(section, sections))
     ["start", section] => :start(parse_section(section, sections))
     ["advance", cycles] => :advance(parse_cycles(cycles) else fail ParseError.bad(:cycles))
@@ -72,6 +75,10 @@ pub fn parse(line: [u8], sections: SectionCount) -> Command {
 
 fn form_of(word: Str) -> Text? {
   forms.first_where(form => form.cut(' ').0.equals_no_case_ascii(word))
+}
+
+fn parse_edits(words: [Str], sections: SectionCount) -> List<Edit> {
+  words.map(word => parse_edit(word, sections))
 }
 
 // Reads a word such as `speed=10.5`, `2.arm.on=205` or `all.blow_mold.cooling=150`.

@@ -1,5 +1,6 @@
 // Words what the server tells an engineer.
 import ./cycle
+import ./forecast { Forecast }
 import ./heat { Glass }
 import ./machine { Machine }
 import ./mechanisms { Clearance, Mechanism, Motion, clearances }
@@ -76,12 +77,15 @@ pub fn temperatures(sections: [Section]) -> List<Text> {
 fn heat_drawn(glass: Glass) -> Text {
   [
     "last={glass.outcome().name}",
-    "parison_c={glass.parison_celsius.to_fixed(0)}",
-    "bottle_c={glass.celsius.to_fixed(0)}",
+    glass_temperatures(glass),
     "blank_kj={kilojoules(glass.blank_joules)}",
     "blow_kj={kilojoules(glass.blow_joules)}",
     "air_kj={kilojoules(glass.air_joules)}",
   ].join(" ")
+}
+
+fn glass_temperatures(glass: Glass) -> Text {
+  "parison_c={glass.parison_celsius.to_fixed(0)} bottle_c={glass.celsius.to_fixed(0)}"
 }
 
 fn kilojoules(joules: F64) -> Text { (joules / 1_000.0).to_fixed(1) }
@@ -90,6 +94,23 @@ pub fn coolings(setup: Setup) -> List<Text> {
   var lines = List<Text>()
   for at, cooling in setup.coolings {
     lines.push("{at + 1} blank_mold={cooling.blank_mold} blow_mold={cooling.blow_mold}")
+  }
+
+  lines
+}
+
+pub fn forecasts(sections: [Forecast]) -> List<Text> {
+  var lines = List<Text>()
+  for at, section in sections {
+    Forecast { settled, added } = section
+    lines.push(
+      [
+        "{at + 1} settles={settled.outcome().name}",
+        glass_temperatures(settled),
+        "bottles={added.bottles} slumped={added.slumped} cracked={added.cracked}",
+        "diverted={added.diverted}",
+      ].join(" ")
+    )
   }
 
   lines

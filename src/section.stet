@@ -23,6 +23,16 @@ pub spec fn Tally.count_of(self, outcome: Outcome) -> Int {
   }
 }
 
+pub fn Tally.since(self, earlier: Tally) -> Tally {
+  Tally {
+    offered: @offered - earlier.offered,
+    diverted: @diverted - earlier.diverted,
+    bottles: @bottles - earlier.bottles,
+    slumped: @slumped - earlier.slumped,
+    cracked: @cracked - earlier.cracked,
+  }
+}
+
 fn Tally.count(edit self, outcome: Outcome) {
   match outcome {
     :bottle => @bottles += 1

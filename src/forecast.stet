@@ -1,0 +1,25 @@
+// What a change would do to the glass, worked out without making it.
+import ./heat { Glass }
+import ./machine { Machine }
+import ./section { Tally }
+import ./settling { settled_glass }
+import ./setup { Edit, Refusal }
+
+const trial_cycles = 100
+
+// `added` is what a trial run would add to the section's tally.
+pub data Forecast { settled: Glass, added: Tally }
+
+// Tries a change on a copy of the machine, with every section running, and returns a forecast for
+// each.
+pub fn try_change(machine: Machine, edits: [Edit]) -> List<Forecast> fails Refusal {
+  var trial = copy machine
+  trial.change(edits)
+  for section in 0..trial.sections.size { trial.set_running(section, true) }
+  trial.advance(trial_cycles)
+
+  List.filled_by(trial.sections.size, section => Forecast {
+    settled: settled_glass(trial.setup, section),
+    added: trial.sections[section].tally.since(machine.sections[section].tally),
+  })
+}
