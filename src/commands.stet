@@ -7,6 +7,7 @@ import ./machine { Machine }
 import ./protocol { Command }
 import ./reports
 import ./setup { Refusal }
+import ./window
 
 pub shared port Shared = SharedState<Machine>
 
@@ -29,6 +30,8 @@ pub fn run(command: Command) -> List<Text> fails Refusal {
       []
     })
     :forecast(edits) => report(machine => reports.forecasts(forecast.try_change(machine, edits)))
+    :window(edits) =>
+      report(machine => reports.good_speeds(window.good_speeds(machine.setup.changed(edits))))
     :set(edits) => change(machine => machine.change(edits))
     :stop(section) => change(machine => machine.set_running(section, false))
     :start(section) => change(machine => machine.set_running(section, true))

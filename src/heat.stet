@@ -155,7 +155,18 @@ pub fn Glass.outcome(self) -> Outcome {
   claim (result == :cracked)
     == (@parison_celsius < 880.0 or (not (@parison_celsius > 1_010.0) and @celsius < 650.0))
 
-  parison_window.defect(@parison_celsius) else bottle_window.defect(@celsius) else :bottle
+  @harm()?.outcome else :bottle
+}
+
+// `mold` is the one that the glass left too hot or too cold.
+pub data Harm { outcome: Outcome, mold: Mold }
+
+pub fn Glass.harm(self) -> Harm? {
+  if parison_window.defect(@parison_celsius) is some(outcome) {
+    return Harm { outcome, mold: :blank_mold }
+  }
+
+  Harm { outcome: try bottle_window.defect(@celsius), mold: :blow_mold }
 }
 
 fn Window.defect(self, celsius: F64) -> Outcome? {

@@ -17,6 +17,13 @@ test "a lump that's harmed twice counts under the first harm" {
   expect outcome_at(800.0, 790.0) == :cracked
 }
 
+test "a harm names the first mold that the glass left too hot or too cold" {
+  expect Glass { parison_celsius: 879.9, celsius: each(600.0, 700.0, 790.0) }.harm()
+    == Harm { outcome: :cracked, mold: :blank_mold }
+  expect Glass { parison_celsius: 950.0, celsius: 780.1 }.harm()
+    == Harm { outcome: :slumped, mold: :blow_mold }
+}
+
 test "glass that's left in a mold cools with it, until both are as cold as the air" {
   var glass = Glass {}, molds = Molds {}
   glass.cool(:blank_mold, 2m, edit molds)

@@ -395,7 +395,7 @@ test "COOLING shows what SET last set, along with angles and speed" {
 }
 
 test "a change that's refused leaves the cooling, the angles and the speed as they were" {
-  command = each("SET", "CHECK", "FORECAST")
+  command = each("SET", "CHECK", "FORECAST", "WINDOW")
   start = "{command} {each("", "speed=10.5 1.arm.on=205 2.blank_mold.cooling=50")}"
   with_sections(2, () => {
     expect ask("{start} 1.blow_mold.cooling=150 2.arm.on=190")
@@ -547,7 +547,7 @@ fn all_that_shows() -> List<Text> {
   ["STATUS", "REPORT", "HEAT", "COOLING", "TIMING 1", "TIMING 2"].map(request => ask(request))
 }
 
-test "whatever was done before, FORECAST changes nothing and comes true" (
+test "whatever was done before, FORECAST and WINDOW change nothing, and FORECAST comes true" (
   actions: Actions,
   settings: Settings,
 ) {
@@ -556,7 +556,9 @@ test "whatever was done before, FORECAST changes nothing and comes true" (
     for action in actions { _ = ask(action.request()) }
     shown = all_that_shows()
     reply = ask("FORECAST {change}")
+    window = ask("WINDOW {change}")
     expect all_that_shows() == shown
+    expect if reply.starts_with("ERR") { window == reply } else { window.starts_with("OK") }
 
     before = answer("REPORT")
     if not settings.is_empty() {
@@ -577,5 +579,74 @@ test "whatever was done before, FORECAST changes nothing and comes true" (
       settled = line.cut('=').1?.cut_text(" bottles=").0 else panic("a short line: {line}")
       expect heat[at].contains(" last={settled} ")
     }
+  })
+}
+
+// ## WINDOW
+
+test "WINDOW gives the speeds that make good bottles, whatever speed is set or named" {
+  with_sections(2, () => {
+    carry_out(["SET speed={each(10, 2, 13)}"])
+    expect answer("WINDOW {each("", "speed=1", "speed=13.3")}") == [
+      "slowest=7.9 fastest=11.6",
+      "below: cracked section=1 blow_mold",
+      "beyond: slumped section=1 blow_mold",
+    ]
+  })
+}
+
+test "WINDOW refuses a change that collides at the speed that's set or named" {
+  with_sections(2, () => {
+    expect ask("WINDOW speed=13.4") == "ERR collision section=1 at=252.0 arm.advance blow_mold"
+    expect ask("WINDOW 2.arm.on=192") == "ERR collision section=2 at=192.0 arm blank_mold"
+    expect answer("WINDOW 2.arm.on=192 speed=1") == [
+      "slowest=7.9 fastest=9.3",
+      "below: cracked section=1 blow_mold",
+      "beyond: collision section=2 at=192.0 arm blank_mold",
+    ]
+  })
+}
+
+test "with more cooling, the window reaches the limit" {
+  with_sections(2, () => {
+    expect answer("WINDOW all.blow_mold.cooling=200") == [
+      "slowest=9.5 fastest=13.3",
+      "below: cracked section=1 blow_mold",
+      "beyond: collision section=1 at=252.0 arm.advance blow_mold",
+    ]
+    expect answer("COOLING") == usual_cooling
+  })
+}
+
+test "WINDOW names the section and the mold, whether that section is running or stopped" {
+  with_sections(2, () => {
+    carry_out(["{each("START", "STOP")} 2"])
+    expect answer("WINDOW 2.blank_mold.cooling=50 2.blow_mold.cooling=150") == [
+      "slowest=8.0 fastest=10.7",
+      "below: cracked section=2 blow_mold",
+      "beyond: slumped section=2 blank_mold",
+    ]
+  })
+}
+
+test "WINDOW says none if no speed suits every section" {
+  with_sections(2, () => {
+    stand_warm()
+    expect answer("WINDOW") == ["none"]
+  })
+}
+
+test "a window may have just the slowest speed that there is" {
+  angles = [
+    "funnel.on=2 funnel.off=4 baffle.on=6 plunger.on=8 plunger.off=11 baffle.off=13",
+    "blank_mold.off=13 arm.on=15 blow_mold.on=19 arm.off=21 blow_head.on=24 blow_head.off=27",
+    "blow_mold.off=30 takeout.on=32 takeout.off=35",
+  ].join(" ")
+  with_sections(2, () => {
+    expect answer("WINDOW speed=1 all.{angles.replace(" ", " all.")}") == [
+      "slowest=1.0 fastest=1.0",
+      "below: bad speed",
+      "beyond: collision section=1 at=24.0 arm blow_head",
+    ]
   })
 }

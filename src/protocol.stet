@@ -20,6 +20,7 @@ pub type Command =
   | check(List<Edit>)
   | set(List<Edit>)
   | forecast(List<Edit>)
+  | window(List<Edit>)
   | stop(section: Size)
   | start(section: Size)
   | advance(Cycles)
@@ -44,6 +45,7 @@ const forms: List<Text> = [
   "CHECK setting=value ...",
   "SET setting=value ...",
   "FORECAST [setting=value ...]",
+  "WINDOW [setting=value ...]",
   "STOP section",
   "START section",
   "ADVANCE cycles",
@@ -65,6 +67,7 @@ pub fn parse(line: [u8], sections: SectionCount) -> Command {
     ["check", _, ..] => :check(parse_edits(words[1..], sections))
     ["set", _, ..] => :set(parse_edits(words[1..], sections))
     ["forecast", ..] => :forecast(parse_edits(words[1..], sections))
+    ["window", ..] => :window(parse_edits(words[1..], sections))
     ["stop", section] => :stop(parse_section(section, sections))
     ["start", section] => :start(parse_section(section, sections))
     ["advance", cycles] => :advance(parse_cycles(cycles) else fail ParseError.bad(:cycles))

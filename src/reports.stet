@@ -7,6 +7,7 @@ import ./mechanisms { Clearance, Mechanism, Motion, clearances }
 import ./section { Section }
 import ./setup { Refusal, Setup }
 import ./timing { Event, Timing, off, on }
+import ./window { Obstacle, Window }
 
 pub fn travel_times() -> List<Text> {
   Mechanism.all.map(mechanism => {
@@ -114,6 +115,23 @@ pub fn forecasts(sections: [Forecast]) -> List<Text> {
   }
 
   lines
+}
+
+pub fn good_speeds(window: Window?) -> List<Text> {
+  found = window else return ["none"]
+  [
+    "slowest={found.slowest} fastest={found.fastest}",
+    "below: {obstacle(found.below)}",
+    "beyond: {obstacle(found.beyond)}",
+  ]
+}
+
+fn obstacle(reason: Obstacle) -> Text {
+  match reason {
+    :bad_speed => "bad speed"
+    :refused(found) => refusal(found)
+    :spoils(section, harm) => "{harm.outcome.name} section={section + 1} {harm.mold.name}"
+  }
 }
 
 pub fn refusal(reason: Refusal) -> Text {
