@@ -1,5 +1,6 @@
 // Carries out each command. Every one sees or changes the machine in a single step, so no other
 // client can come between its check and its change.
+import cores
 import shared_state { SharedState }
 import tasks
 import ./forecast
@@ -14,8 +15,11 @@ pub shared port Shared = SharedState<Machine>
 // Woken by each command that changes the machine.
 pub const machine_changed: tasks.Notify = tasks.Notify.new()
 
+// The connection's task was canceled, as at the end of a shutdown, before it had an answer.
+pub data Canceled {}
+
 // Returns the lines of the answer.
-pub fn run(command: Command) -> List<Text> fails Refusal {
+pub fn run(command: Command) -> List<Text> fails Refusal | Canceled {
   match command {
     :mechanisms => reports.travel_times()
     :timing(section) => report(machine => reports.angles(machine.setup.timings[section]))
@@ -29,9 +33,10 @@ pub fn run(command: Command) -> List<Text> fails Refusal {
       _ = machine.setup.changed(edits)
       []
     })
-    :forecast(edits) => report(machine => reports.forecasts(forecast.try_change(machine, edits)))
+    :forecast(edits) =>
+      look_ahead(machine => reports.forecasts(forecast.try_change(machine, edits)))
     :window(edits) =>
-      report(machine => reports.good_speeds(window.good_speeds(machine.setup.changed(edits))))
+      look_ahead(machine => reports.good_speeds(window.good_speeds(machine.setup.changed(edits))))
     :set(edits) => change(machine => machine.change(edits))
     :stop(section) => change(machine => machine.set_running(section, false))
     :start(section) => change(machine => machine.set_running(section, true))
@@ -41,6 +46,12 @@ pub fn run(command: Command) -> List<Text> fails Refusal {
 
 fn report(lines: pure fn(Machine) -> List<Text> fails Refusal) -> List<Text> {
   shared_state.read(Shared, lines)
+}
+
+// Works on a copy of the machine, on another thread, so the clock and other clients don't wait.
+fn look_ahead(lines: pure fn(Machine) -> List<Text> fails Refusal) -> List<Text> {
+  snapshot = shared_state.read(Shared, machine => copy machine)
+  cores.compute(() => lines(snapshot)) else fail Canceled {}
 }
 
 fn change(apply: pure fn(edit Machine) fails Refusal) -> List<Text> {

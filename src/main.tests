@@ -650,3 +650,18 @@ test "a window may have just the slowest speed that there is" {
     ]
   })
 }
+
+test "while another client makes a change, FORECAST and WINDOW see all of it or none" {
+  change = "speed=13.3 all.blow_mold.cooling=200"
+  questions = ["FORECAST", "WINDOW"]
+  with_sections(2, () => {
+    before = questions.map(question => ask(question))
+    after = questions.map(question => ask("{question} {change}"))
+    requests: List<Text> = ["FORECAST", "WINDOW", "SET {change}"]
+    replies = simulate(only: [], () => tasks.map(requests, request => send(request, request)))
+
+    for at in 0..2 { expect replies[at] == before[at] or replies[at] == after[at] }
+    expect replies[2] == "OK 0"
+    expect questions.map(question => ask(question)) == after
+  })
+}

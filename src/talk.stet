@@ -1,7 +1,7 @@
 // Handles one connection: it reads each line, parses it, and sends the reply.
 import net
 import server/listener
-import ./commands
+import ./commands { Canceled }
 import ./protocol { ParseError }
 import ./reports
 import ./setup { Refusal, SectionCount }
@@ -27,6 +27,7 @@ pub fn handle_connection(edit connection: listener.Connection, sections: Section
         ParseError(:usage(form)) => "ERR usage {form}\n"
         ParseError(:bad(expected)) => "ERR bad {expected.name}\n"
         Refusal(refusal) => "ERR {reports.refusal(refusal)}\n"
+        Canceled(_) => fail listener.EndReason.aborted
       }
     }
 

@@ -31,10 +31,11 @@ fn field(line: Str, name: Str) -> Int {
   word[name.size + 1..].to_int() else panic("{name} isn't a number")
 }
 
-// A change that names every angle of every section, and then fills the longest line allowed.
-fn largest_change(port: net.Port) -> Text {
-  var change: Text = "SET"
+// A change that names every setting of every section, and then fills the longest line allowed.
+fn largest_change(port: net.Port, command: Str) -> Text {
+  var change: Text = command
   for section in 1..=sections {
+    change.add(" {section}.blank_mold.cooling=100.5 {section}.blow_mold.cooling=100.5")
     for line in ask(port, "TIMING {section}") {
       [mechanism, on, off] = line.words().list()[..] else panic("a bad line: {line}")
       change.add(" {section}.{mechanism}.{on} {section}.{mechanism}.{off}")
@@ -45,16 +46,46 @@ fn largest_change(port: net.Port) -> Text {
   change.pad_end(8_192)
 }
 
+fn lumps_cut(port: net.Port) -> Int { field(ask(port, "STATUS")[0], "lumps") }
+
 fn check_clock(port: net.Port) {
   _ = tasks.sleep(1200ms)
-  if field(ask(port, "STATUS")[0], "lumps") == 0 { panic("the machine isn't running") }
+  if lumps_cut(port) == 0 { panic("the machine isn't running") }
+}
+
+// Two clients ask without a pause, while the machine runs at its first speed.
+fn check_forecasts(port: net.Port) {
+  requests = ["FORECAST", "WINDOW"].map(command => largest_change(port, command))
+  lumps_before = lumps_cut(port)
+  start = Clock.monotonic()
+  _ = tasks.map(requests, request => {
+    while Clock.monotonic() - start < 3s {
+      asked = Clock.monotonic()
+      _ = ask(port, request)
+      if Clock.monotonic() - asked > 1s { panic("an answer took over a second") }
+    }
+  })
+
+  // There's a cut every 500 ms. Either count may have been read just before one or just after.
+  lumps = lumps_cut(port) - lumps_before
+  due = (Clock.monotonic() - start).ms() / 500
+  if (lumps - due).abs() > 1 { panic("{lumps} lumps were cut in the time for {due}") }
 }
 
 fn check_load(port: net.Port) {
-  change = largest_change(port)
+  change = largest_change(port, "SET")
   _ = tasks.map_index(clients, client => {
     section = client % sections + 1
-    for request in [change, "STOP {section}", "ADVANCE 1000", "START {section}", "LIMIT", "HEAT"] {
+    for request in [
+      change,
+      "STOP {section}",
+      "ADVANCE 1000",
+      "START {section}",
+      "LIMIT",
+      "HEAT",
+      "FORECAST",
+      "WINDOW",
+    ] {
       _ = ask(port, request)
     }
   })
@@ -75,6 +106,7 @@ fn main() {
   if Exec.stream(server, :output)?.next() is none { panic("the server didn't start") }
 
   check_clock(port)
+  check_forecasts(port)
   check_load(port)
 
   // On Windows, :term is a kill.
