@@ -146,6 +146,12 @@ pub fn Machine.step(edit self) {
 
   claim if is_caught { @sections[whose_turn].holds(cut) }
 
+  // **Cooling** starts at the section's own turn, whether or not it catches the lump.
+  claim every at, section in old @sections {
+    @sections[at].molds.cooling
+      == if at == whose_turn { @setup.coolings[at] } else { section.molds.cooling }
+  }
+
   // Every other lump stays where it was, with the timing that it had, until its pass is over.
   claim every at, section in old @sections {
     every lump in section.lumps {

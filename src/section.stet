@@ -63,6 +63,8 @@ pub type Section {
     every outcome: Outcome { @tally.count_of(outcome) == (old @tally).count_of(outcome) }
   }
 
+  claim every method except [set_cooling] { @molds.cooling == old @molds.cooling }
+
   // **A stopped section never receives glass.**
   claim every method {
     if not old @is_running { @received() == (old self).received() }
@@ -133,6 +135,7 @@ pub spec fn Section.has_room_for(self, new_pass: Pass) -> Bool {
 // Whether it's what became of `before` by a position, with no lump offered on the way.
 pub spec fn Section.has_run_on_from(self, before: Section, position: Position) -> Bool {
   @is_running == before.is_running
+    and @molds.cooling == before.molds.cooling
     and @tally.offered == before.tally.offered
     and @received() == before.received()
     and (every lump in before.lumps {
@@ -180,6 +183,7 @@ fn Section.cooled(self, from: Position, to: Position, speed: Speed) -> Section {
 // Whether it's the same as `before`, except that its lumps may run faster.
 pub spec fn Section.has_sped_up_from(self, before: Section) -> Bool {
   @is_running == before.is_running
+    and @molds.cooling == before.molds.cooling
     and @tally == before.tally
     and @lumps.size == before.lumps.size
     and every at, lump in before.lumps {

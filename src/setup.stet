@@ -65,6 +65,15 @@ pub fn Setup.changed(self, edits: [Edit]) -> Setup fails Refusal {
       and every section, timing in @timings {
         result.timings[section] == edited_timing(timing, section, edits)
       }
+      and every section, cooling in @coolings {
+        result.coolings[section] == edited_cooling(cooling, section, edits)
+      }
+  }
+
+  // **Cooling** is never a reason to refuse a change. It leaves the timings and the speed alone, so
+  // it can't divert a lump or delay a speed.
+  claim if every each_edit in edits { each_edit is :cooling(_, _, _) } {
+    succeeds and result.speed == @speed and result.timings == @timings
   }
 
   claim if fails Refusal(reason) { @is_refused_for(edits, reason) }
@@ -163,6 +172,7 @@ fn refusal(timings: [Timing], speed: Speed) -> Refusal? {
 
 fn edited_speed(before: Speed, edits: [Edit]) -> Speed {
   claim result == (last_speed(edits) else before)
+  claim if every each_edit in edits { each_edit is not :speed(_) } { result == before }
 
   var speed = before
   for each_edit in edits {
@@ -177,7 +187,7 @@ fn edited_timing(before: Timing, section: Size, edits: [Edit]) -> Timing {
     result.angle(event) == (last_angle(edits, section, event) else before.angle(event))
   }
 
-  claim if every each_edit in edits { each_edit is :speed(_) } { result == before }
+  claim if every each_edit in edits { each_edit is not :angle(_, _, _) } { result == before }
 
   var edited = before
   for each_edit in edits {
@@ -189,6 +199,9 @@ fn edited_timing(before: Timing, section: Size, edits: [Edit]) -> Timing {
 }
 
 fn edited_cooling(before: Cooling, section: Size, edits: [Edit]) -> Cooling {
+  claim result.blank_mold == (last_percent(edits, section, :blank_mold) else before.blank_mold)
+  claim result.blow_mold == (last_percent(edits, section, :blow_mold) else before.blow_mold)
+
   var edited = before
   for each_edit in edits {
     :cooling(scope, mold, percent) = each_edit else continue
@@ -207,5 +220,13 @@ spec fn last_angle(edits: [Edit], section: Size, event: Event) -> Angle? {
     :angle(:every_section, named, angle) if named == event => angle
     :angle(:section(only), named, angle) if named == event and only == section => angle
     else => last_angle(edits[..edits.size - 1], section, event)
+  }
+}
+
+spec fn last_percent(edits: [Edit], section: Size, mold: Mold) -> Percent? {
+  match try edits.last() {
+    :cooling(:every_section, named, percent) if named == mold => percent
+    :cooling(:section(only), named, percent) if named == mold and only == section => percent
+    else => last_percent(edits[..edits.size - 1], section, mold)
   }
 }
