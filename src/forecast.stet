@@ -13,6 +13,17 @@ pub data Forecast { settled: Glass, added: Tally }
 // Tries a change on a copy of the machine, with every section running, and returns a forecast for
 // each.
 pub fn try_change(machine: Machine, edits: [Edit]) -> List<Forecast> fails Refusal {
+  // It refuses just what SET would.
+  claim succeeds == machine.setup.accepts(edits)
+  claim if fails Refusal(reason) { machine.setup.is_refused_for(edits, reason) }
+
+  // What a section settles to depends on the changed setup alone, and not on how warm it is now.
+  claim if succeeds {
+    result.size == machine.sections.size and every section, each_forecast in result {
+      identical(each_forecast.settled, settled_glass(machine.setup.changed(edits), section))
+    }
+  }
+
   var trial = copy machine
   trial.change(edits)
   for section in 0..trial.sections.size { trial.set_running(section, true) }

@@ -162,6 +162,12 @@ pub fn Glass.outcome(self) -> Outcome {
 pub data Harm { outcome: Outcome, mold: Mold }
 
 pub fn Glass.harm(self) -> Harm? {
+  // The blank mold comes first, so it's named whenever the parison was out of its window.
+  claim if result is some(harm) {
+    harm.outcome != :bottle
+      and (harm.mold == :blank_mold) == (@parison_celsius < 880.0 or @parison_celsius > 1_010.0)
+  }
+
   if parison_window.defect(@parison_celsius) is some(outcome) {
     return Harm { outcome, mold: :blank_mold }
   }

@@ -3,7 +3,7 @@ import ./live_changes { random_setup }
 import ./machine { Machine }
 import ./setup { SectionCount }
 
-fn is_good(setup: Setup, speed: Speed) -> Bool {
+fn makes_bottles(setup: Setup, speed: Speed) -> Bool {
   changed = setup.changed([:speed(speed)]) catch _ { return false }
   List
     .filled_by(setup.timings.size, at => settled_glass(changed, at))
@@ -20,7 +20,7 @@ test "the window has every good speed, and no other" {
 
     for tenths in 10..=600 {
       speed: Speed = Tenths.units(tenths)
-      expect is_good(setup, speed)
+      expect makes_bottles(setup, speed)
         == (window is some(found) and found.slowest <= speed <= found.fastest)
     }
   }
