@@ -1,7 +1,8 @@
 # Glass bottle forming machine
 A simulated machine that forms perfume bottles, and a TCP server through which engineers adjust it
 while it runs. A change that would make two mechanisms collide is refused whole. The machine tracks
-the heat drawn from each lump of glass, and reports slumped and cracked bottles by section.
+the heat drawn from each lump of glass, and reports slumped and cracked bottles by section. It can
+also say what a change would do to the glass, before the change is made.
 
     stet build
     tmp/main --listen 127.0.0.1:7000
@@ -37,6 +38,45 @@ the lines that are marked `>`, without the mark.
 
 The second SET is refused because the arm would still be swinging back past 360°, as the next cycle
 begins. The third is safe, but section 2 now blows too late to cool its bottles.
+
+## Reaching 13.3
+LIMIT allows 13.3, but the bottles would slump. Start again with `--manual --sections 2`:
+
+    > WINDOW
+    OK 3
+    slowest=7.9 fastest=11.6
+    below: cracked section=1 blow_mold
+    beyond: slumped section=1 blow_mold
+    > WINDOW all.blow_mold.cooling=200
+    OK 3
+    slowest=9.5 fastest=13.3
+    below: cracked section=1 blow_mold
+    beyond: collision section=1 at=252.0 arm.advance blow_mold
+    > FORECAST speed=13.3 all.blow_mold.cooling=200
+    OK 2
+    1 settles=bottle parison_c=1001 bottle_c=766 bottles=85 slumped=14 cracked=0 diverted=0
+    2 settles=bottle parison_c=1001 bottle_c=766 bottles=85 slumped=13 cracked=0 diverted=0
+    > SET all.blow_mold.cooling=200
+    OK 0
+    > ADVANCE 30
+    OK 0
+    > FORECAST speed=13.3
+    OK 2
+    1 settles=bottle parison_c=1001 bottle_c=766 bottles=100 slumped=0 cracked=0 diverted=0
+    2 settles=bottle parison_c=1001 bottle_c=766 bottles=100 slumped=0 cracked=0 diverted=0
+    > SET speed=13.3
+    OK 0
+    > ADVANCE 100
+    OK 0
+    > REPORT
+    OK 3
+    1 running lumps=130 bottles=129 slumped=0 cracked=0 diverted=0 forming=1
+    2 running lumps=130 bottles=128 slumped=0 cracked=0 diverted=0 forming=2
+    total lumps=260 bottles=257 slumped=0 cracked=0 diverted=0 forming=3
+
+Twice the air on the blow molds opens the window up to the limit. Changing both at once would slump
+27 bottles while the molds cooled down. The present speed of 10 is in the new window too, so the
+engineer turns up the air first, and speeds up once FORECAST shows no rejects.
 
 ## The machine
 A shear cuts one lump for each section in every cycle, and the sections take turns at even steps. A
@@ -78,19 +118,37 @@ It has to leave the blank mold at 880 to 1,010 °C and the blow mold at 650 to 7
 slumps, and colder glass cracks. The glass warms the molds, so a section that has been stopped for
 long cracks its first bottles.
 
+**Cooling.** Each mold's cooling scales the rate at which it loses heat to the air, with or without
+glass in it, and starts at 100%. A new cooling starts at the section's own next turn, even if that
+lump is diverted, and acts on glass that's already in the section. It never diverts a lump or delays
+a speed, and heat is never a reason to refuse a change.
+
+**FORECAST.** `settles` and the two temperatures are what HEAT would come to show if the section ran
+on like that for good, however warm its molds are now. The four counts are what REPORT would add if
+the change were made now, every stopped section were started, and 100 cycles were run.
+
+**WINDOW.** A good speed is one that can be set, and at which every section, stopped or not, settles
+to good bottles. `below:` and `beyond:` say what goes wrong at 0.1 less than the slowest and 0.1
+more than the fastest. That's SET's refusal if there is one, or else the lowest section that would
+spoil its glass, the first harm, and the mold that the glass leaves too hot or too cold. If no speed
+is good, the answer is `none`. A speed among the settings only matters to whether they're refused.
+
 ## The protocol
 A request is one line of words, in any case, of up to 8,192 bytes. The reply is `OK n` and then n
 lines, or one `ERR` line. Sections count from 1.
 
 | Request | What it does |
 |-|-|
-| `SET setting=value ...` | Makes all of the changes, or none. A setting is `speed` (1 to 60 cycles a minute), or an angle (0 to 359.9) such as `3.arm.on` or `all.plunger.off`. Values may have one decimal place |
+| `SET setting=value ...` | Makes all of the changes, or none. A setting is `speed` (1 to 60 cycles a minute), an angle (0 to 359.9) such as `3.arm.on` or `all.plunger.off`, or a mold's cooling (20 to 300 percent) such as `2.blow_mold.cooling` or `all.blank_mold.cooling`. Values may have one decimal place |
 | `CHECK setting=value ...` | Answers as SET would, and changes nothing |
+| `FORECAST [setting=value ...]` | What each section's glass would come to, with that change or as it's set. Refuses what CHECK would, and changes nothing |
+| `WINDOW [setting=value ...]` | The slowest and fastest good speeds for that timing and cooling. Refuses what CHECK would, and changes nothing |
 | `STOP section`, `START section` | A stopped section finishes the glass that it has, and its lumps are diverted |
 | `ADVANCE cycles` | Runs 1 to 1,000 cycles at once |
 | `LIMIT` | The fastest speed at which nothing collides, and what would collide beyond it |
 | `REPORT` | What became of each section's lumps. Those that are `forming` are still in it |
 | `HEAT` | Each section's mold temperatures, and the heat drawn from its last lump |
+| `COOLING` | Each section's cooling, as it was last set |
 | `STATUS` | The speed now, the speed that's set, and how far the machine has run |
 | `TIMING section` | Its angles |
 | `CLEARANCES section` | The time to spare between motions at the set speed, tightest first |
@@ -100,7 +158,7 @@ lines, or one `ERR` line. Sections count from 1.
 |-|-|
 | `ERR collision section=N at=ANGLE A B` | A and B would meet there. `arm.advance` is one stroke, and `arm` is all its time away from home |
 | `ERR order section=N A after B` | Nothing would collide, but A has to come before B |
-| `ERR bad WHAT` | A `section`, `setting`, `angle`, `speed` or number of `cycles` isn't valid |
+| `ERR bad WHAT` | A `section`, `setting`, `angle`, `speed`, `cooling` or number of `cycles` isn't valid |
 | `ERR usage FORM` | The command has too many or too few words |
 | `ERR unknown`, `ERR too_long`, `ERR full` | The line isn't a command, it's too long, or the server has no room. The connection is closed |
 
@@ -117,6 +175,8 @@ Unless it says otherwise, each is about calls that return.
 - LIMIT always finds an answer. Every speed up to it can be set, and none above it. Its `beyond:`
   reason is a real collision at 0.1 more, in the lowest section that has one.
 - STOP and START change only whether their own section runs. SET touches no lump and no count.
+- A change of cooling alone is always accepted, and leaves the angles and the speed as they were. At
+  each cut, the section whose turn it is takes up its set cooling, and the others keep theirs.
 
 **Collisions and speed**
 - The motions planned for the lumps that a section holds never collide, even if their timings
@@ -137,16 +197,30 @@ Unless it says otherwise, each is about calls that return.
 - Moving on to the next cut never panics, until there have been 2⁶³ − 1 cuts. That's the limit of a
   run, and nonstop ADVANCE would take thousands of years to reach it.
 
+**Looking ahead.** These take the settled temperatures as given. Working those out is only tested.
+- FORECAST refuses just the changes that SET would, and names a real fault. What it says a section
+  settles to depends only on what would be set.
+- Every speed from WINDOW's `slowest` to its `fastest` is good, and no slower one is. It only says
+  `none` if no speed is good.
+- Its `below:` and `beyond:` reasons are real at 0.1 less and 0.1 more, in the lowest section that
+  has one. It only names a harm at a speed that can be set.
+
 ## What's only tested
 - That those plans, which are in angles, keep the mechanisms apart in seconds while the speed
   changes. Random live changes to 1 to 12 sections are replayed against a stopwatch model that has
   its own rules, which also checks the tables of clearances and working order.
 - That at a steady speed, a change of timing only diverts a lump if the last one is in its way.
-- How the heat flows. HEAT's figures are compared with a separate model at steady speeds, and a
-  section's temperatures are checked not to depend on the number of sections.
+- How the heat flows. HEAT's figures are compared with a separate model at steady speeds and
+  several coolings, and a section's heat is checked not to depend on the number of sections.
+- That the machine settles to the temperatures that FORECAST and WINDOW go by. With random timings
+  and coolings, and 1 to 12 sections, a long run agrees to a millionth of a degree.
+- That FORECAST's counts come true after random commands, and that it and WINDOW change nothing.
+- That no speed further above WINDOW's `fastest` is good. With random timings and coolings, every
+  speed is tried, and each step up leaves the glass hotter.
+- That both answer within a second with 12 sections, and the clock keeps time meanwhile.
 - That the machine keeps time with the clock, through changes of speed and ADVANCE.
-- Reading requests, calling the right part of the machine for each, and wording replies. The session
-  above is run as a test, and so is the table of starting angles.
+- Reading requests, calling the right part of the machine for each, and wording replies. The sessions
+  above are run as tests, and so is the table of starting angles.
 - The margins in CLEARANCES, and many clients at once.
 
 ## What's checked as it runs

@@ -35,8 +35,9 @@ fn readme_section(title: Str) -> List<Text> {
   rest.cut_text("\n## ").0.lines().map(line => copy line)
 }
 
-test "the session in README.md gets the replies that it shows" {
-  shown = readme_section("A session").filter_map(line => copy try line.strip_prefix("    "))
+test "each session in README.md gets the replies that it shows" {
+  title = each("A session", "Reaching 13.3")
+  shown = readme_section(title).filter_map(line => copy try line.strip_prefix("    "))
   requests = shown.filter_map(line => copy try line.strip_prefix("> "))
   expect not requests.is_empty()
 

@@ -6,7 +6,7 @@ import ./protocol { ParseError }
 import ./reports
 import ./setup { Refusal, SectionCount }
 
-// This has room for a change that names every angle of every section.
+// This has room for a change that names every setting of every section.
 const max_line_size = 8_192
 
 pub const options: listener.Options = listener.Options {
