@@ -2,7 +2,6 @@
 //
 // A mold can take hundreds of cycles to settle, so this doesn't run them. It solves for the
 // temperatures that a cycle leaves as it found them.
-import arrays
 import ./cycle { Position, Speed, ticks_per_cycle }
 import ./heat { Contact, Glass, Molds }
 import ./machine { position_of }
@@ -11,7 +10,7 @@ import ./setup { SectionCount, Setup }
 
 // What happens in each cycle: how long one lump spends in each stage, and how long each mold then
 // stands empty until the next.
-data Routine { stages: [(Contact, Duration); 4], blank_idle: Duration, blow_idle: Duration }
+data Routine { stages: List<(Contact, Duration)>, blank_idle: Duration, blow_idle: Duration }
 
 pub fn settled_glass(setup: Setup, section: Size) -> Glass {
   routine = routine_of(setup, section)
@@ -56,9 +55,8 @@ fn routine_of(setup: Setup, section: Size) -> Routine {
   stages = Pass { caught_at, timing: setup.timings[section], top_speed: speed }.stages()
   [_, in_blank, _, in_blow] = stages
   Routine {
-    stages: arrays.map(
-      stages,
-      stage => (stage.contact, time_taken(stage.start, stage.end, speed, sections)),
+    stages: stages.map(
+      stage => (stage.contact, time_taken(stage.start, stage.end, speed, sections))
     ),
     blank_idle: time_taken(in_blank.end, in_blank.start + ticks_per_cycle, speed, sections),
     blow_idle: time_taken(in_blow.end, in_blow.start + ticks_per_cycle, speed, sections),
