@@ -219,8 +219,8 @@ Unless it says otherwise, each is about calls that return.
   speed is tried, and each step up leaves the glass hotter.
 - That both answer within a second with 12 sections, and the clock keeps time meanwhile.
 - That the machine keeps time with the clock, through changes of speed and ADVANCE.
-- Reading requests, calling the right part of the machine for each, and wording replies. The sessions
-  above are run as tests, and so is the table of starting angles.
+- Reading requests, calling the right part of the machine for each, and wording replies. The
+  sessions above are run as tests, and so is the table of starting angles.
 - The margins in CLEARANCES, and many clients at once.
 
 ## What's checked as it runs
