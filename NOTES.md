@@ -1,7 +1,9 @@
 # Notes
 
 ## Open questions
-There are none.
+- Should SWAB restart a section that was stopped? Its ticket says that the section then "takes glass
+  again by itself", but rule 4 says that a stopped one never gets any. I kept rule 4. SWAB on a
+  stopped section answers `OK 0` and does nothing, and STOP during a swab lasts until START.
 
 ## What must always hold
 1. No two mechanisms ever collide: not across the end of the cycle, and not while a change is
@@ -9,7 +11,7 @@ There are none.
 2. A change is made whole or not at all: a refused one leaves the cooling, the angles and the speed
    as they were. One that's safe and in working order isn't refused, whatever it does to the glass.
 3. The fastest speed that LIMIT reports is one that I can set, and nothing faster is.
-4. A stopped section never receives glass.
+4. A stopped section never receives glass. Only START ends a stop, and the end of a swab never does.
 5. Every lump becomes one bottle, one reject or one diverted lump. None is lost or counted twice,
    and none is left forming.
 6. Glass that's left too hot is reported as slumped, and glass that's chilled too far as cracked,
@@ -23,6 +25,8 @@ There are none.
 10. Every speed from WINDOW's `slowest` to its `fastest` can be set and settles to good bottles in
     every section, and no other speed does both.
 11. FORECAST and WINDOW answer within a second with 12 sections, and the clock keeps time meanwhile.
+12. A section catches no glass while it's being swabbed.
+13. A swab changes no setting, and diverts no other section's lumps.
 
 ## Other rules
 - Mechanisms of different sections never meet. The travel times, clearances and figures for heat are
@@ -42,6 +46,10 @@ There are none.
 - Every section starts out running, with empty molds at 450 °C.
 - ADVANCE doesn't hold up the clock. If it brings in a new speed, the rest of the way to the next cut
   is turned at that speed.
-- Stopping a stopped section, or starting a running one, succeeds and does nothing.
+- Stopping a stopped section, or starting a running one that isn't being swabbed, succeeds and does
+  nothing.
+- A lump that a change of timing would have diverted anyway still counts as one of a swab's.
+- FORECAST lets a swab run its course, and counts the lumps that it has left to skip as diverted.
+- SWAB's `lumps` is written in digits alone, like ADVANCE's `cycles`, so `3.0` is refused.
 - A blank line isn't a command, so it closes the connection. So do 30 minutes of silence, and a line
   that takes over 30 seconds to arrive.
