@@ -123,9 +123,9 @@ fn Run.step(edit self) {
 
   for at, section in @machine.sections {
     was = before.sections[at]
-    if was.is_running { @pauses += section.tally.diverted - was.tally.diverted }
+    if was.state is :running { @pauses += section.tally.diverted - was.tally.diverted }
     if section.tally.offered - section.tally.diverted > was.tally.offered - was.tally.diverted {
-      expect was.is_running and at == before.cuts % sections
+      expect was.state is :running and at == before.cuts % sections
       @catches.push(Catch { section: at, cut: @machine.cuts, timing: before.setup.timings[at] })
     }
   }

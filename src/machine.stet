@@ -2,7 +2,7 @@
 // simulation moves from one cut to the next.
 import ./cycle { Position, Speed, ticks_per_cycle }
 import ./pass { Pass }
-import ./section { Section }
+import ./section { Section, Skips }
 import ./setup { Edit, Refusal, SectionCount, Setup }
 import ./timing { Timing }
 
@@ -44,14 +44,16 @@ pub type Machine {
 
   // Nothing else stops or starts a section, or changes what the engineers have set.
   claim every method except [set_running] {
-    every at, section in old @sections { @sections[at].is_running == section.is_running }
+    every at, section in old @sections {
+      (@sections[at].state == :stopped) == (section.state == :stopped)
+    }
   }
 
   claim every method except [change] { @setup == old @setup }
 
 spec fn stopped_get_nothing(before: [Section], after: [Section]) -> Bool {
   before.size == after.size and every at, section in before {
-    if not section.is_running { after[at].received() == section.received() }
+    if section.state == :stopped { after[at].received() == section.received() }
   }
 }
 
@@ -86,7 +88,7 @@ pub fn Machine.change(edit self, edits: [Edit]) {
 pub fn Machine.set_running(edit self, section: Size, is_running: Bool) {
   require section < @sections.size
 
-  claim @sections[section].is_running == is_running
+  claim @sections[section].state == if is_running { :running } else { :stopped }
 
   // Nothing else changes, in that section or in any other.
   claim @sections[section].has_same_work((old @sections)[section])
@@ -94,6 +96,12 @@ pub fn Machine.set_running(edit self, section: Size, is_running: Bool) {
   claim @speed == old @speed and @cuts == old @cuts
 
   @sections[section].set_running(is_running)
+}
+
+pub fn Machine.swab(edit self, section: Size, lumps: Skips) {
+  require section < @sections.size
+
+  @sections[section].swab(lumps)
 }
 
 pub fn Machine.cycles(self) -> Int { @cuts / @sections.size }
@@ -130,7 +138,7 @@ pub fn Machine.step(edit self) {
   claim @cuts == old @cuts + 1
 
   // **Taking turns.** Only the section whose turn it is gets the lump, with its own timing. It
-  // catches it unless it's stopped, or a lump that it still holds is in the way.
+  // catches it unless it's stopped or being swabbed, or a lump that it still holds is in the way.
   spec whose_turn = old @cuts % old @sections.size
   spec cut = Pass {
     caught_at: position_of(old @cuts + 1, old @sections.size),
@@ -183,7 +191,7 @@ pub fn Machine.step(edit self) {
 
   // **Steady running.** Only a lump with an older timing can divert another, or delay a new speed.
   spec taker = (old @sections)[whose_turn]
-  claim if taker.is_running and taker.is_steady(cut.timing) { is_caught }
+  claim if taker.state == :running and taker.is_steady(cut.timing) { is_caught }
   spec is_steady = are_steady(old @sections, old @setup.timings)
   claim if is_steady { @speed == @setup.speed }
 

@@ -34,6 +34,29 @@ test "a stopped section's lumps are diverted, and the others don't get them" {
   expect machine.tallies() == [Tally { offered: 5, diverted: 5 }, Tally { offered: 5, bottles: 3 }]
 }
 
+test "a swab counts its own section's turns, wherever in the cycle it begins" {
+  var machine = Machine(3)
+  for _ in 0..each(0..3) { machine.step() }
+  machine.swab(1, 4)
+  machine.advance(3)
+  expect machine.sections[1].state == :swabbing(1)
+
+  machine.advance(10)
+  expect machine.tallies().map(tally => tally.diverted) == [0, 4, 0]
+}
+
+test "a section that's stopped before a swab or during it stays stopped" {
+  var machine = Machine(1)
+  is_stopped_first = each(true, false)
+  if is_stopped_first { machine.set_running(0, false) }
+  machine.swab(0, 2)
+  if not is_stopped_first { machine.set_running(0, false) }
+  machine.advance(5)
+
+  expect machine.sections[0].state == :stopped
+  expect machine.tallies() == [Tally { offered: 5, diverted: 5 }]
+}
+
 test "a stopped section is empty two cycles after its last catch, even with the longest pass" {
   var machine = Machine(each(1, 7, 12))
   machine.change([

@@ -4,7 +4,7 @@ import ./forecast { Forecast }
 import ./heat { Glass }
 import ./machine { Machine }
 import ./mechanisms { Clearance, Mechanism, Motion, clearances }
-import ./section { Section }
+import ./section { Section, State }
 import ./setup { Refusal, Setup }
 import ./timing { Event, Timing, off, on }
 import ./window { Obstacle, Window }
@@ -44,11 +44,16 @@ pub fn status(machine: Machine) -> List<Text> {
 pub fn production(sections: [Section]) -> List<Text> {
   var lines = List<Text>()
   for at, section in sections {
-    state = if section.is_running { "running" } else { "stopped" }
-    lines.push("{at + 1} {state} {counts(sections[at..at + 1])}")
+    lines.push("{at + 1} {state_name(section.state)} {counts(sections[at..at + 1])}")
   }
 
   lines + ["total {counts(sections)}"]
+}
+
+table state_name(state: State) -> Str {
+  :running     => "running"
+  :swabbing(_) => "swabbing"
+  :stopped     => "stopped"
 }
 
 fn counts(sections: [Section]) -> Text {

@@ -43,8 +43,23 @@ fn Tally.count(edit self, outcome: Outcome) {
 
 pub data Lump { pass: Pass, glass: Glass = Glass {} }
 
+// How many lumps a swab skips.
+pub type Skips = Int where 1 <= it <= 20
+
+// Only a section that's running takes glass. A stopped one has no swab, since START would end it.
+pub type State = running | swabbing(left: Skips) | stopped
+
+// What the state comes to once some lumps have been offered.
+pub spec fn State.after(self, lumps: Int) -> State {
+  match self {
+    :swabbing(left) if lumps >= left => :running
+    :swabbing(left) if lumps > 0 => :swabbing(left - lumps)
+    else => self
+  }
+}
+
 pub type Section {
-  pub readonly is_running: Bool = true,
+  pub readonly state: State = :running,
   pub readonly lumps: List<Lump> = [],  // The oldest comes first.
   pub readonly tally: Tally = Tally {},
   pub readonly molds: Molds = Molds {},
@@ -65,9 +80,9 @@ pub type Section {
 
   claim every method except [set_cooling] { @molds.cooling == old @molds.cooling }
 
-  // **A stopped section never receives glass.**
+  // **A stopped section never receives glass,** and nor does one that's being swabbed.
   claim every method {
-    if not old @is_running { @received() == (old self).received() }
+    if old @state != :running { @received() == (old self).received() }
   }
 
 spec fn are_all_apart(lumps: [Lump]) -> Bool {
@@ -127,14 +142,14 @@ pub spec fn Section.holds(self, wanted: Pass) -> Bool {
 }
 
 pub spec fn Section.has_room_for(self, new_pass: Pass) -> Bool {
-  @is_running and every lump in @lumps {
+  @state == :running and every lump in @lumps {
     lump.pass.is_over(new_pass.caught_at) or new_pass.can_follow(lump.pass)
   }
 }
 
 // Whether it's what became of `before` by a position, with no lump offered on the way.
 pub spec fn Section.has_run_on_from(self, before: Section, position: Position) -> Bool {
-  @is_running == before.is_running
+  @state == before.state
     and @molds.cooling == before.molds.cooling
     and @tally.offered == before.tally.offered
     and @received() == before.received()
@@ -182,7 +197,7 @@ fn Section.cooled(self, from: Position, to: Position, speed: Speed) -> Section {
 
 // Whether it's the same as `before`, except that its lumps may run faster.
 pub spec fn Section.has_sped_up_from(self, before: Section) -> Bool {
-  @is_running == before.is_running
+  @state == before.state
     and @molds.cooling == before.molds.cooling
     and @tally == before.tally
     and @lumps.size == before.lumps.size
@@ -194,15 +209,22 @@ pub spec fn Section.has_sped_up_from(self, before: Section) -> Bool {
     }
 }
 
-// Whether the two differ in nothing but which of them is running.
+// Whether the two differ in nothing but their states.
 pub spec fn Section.has_same_work(self, other: Section) -> Bool {
-  identical(self, Section { ..other, is_running: @is_running })
+  identical(self, Section { ..other, state: @state })
 }
 
 pub fn Section.new() -> Section { Section {} }
 
-// A section that's stopped still finishes the lumps that it has.
-pub fn Section.set_running(edit self, is_running: Bool) { @is_running = is_running }
+// A section that's stopped still finishes the lumps that it has. Either way, this ends a swab.
+pub fn Section.set_running(edit self, is_running: Bool) {
+  @state = if is_running { :running } else { :stopped }
+}
+
+// A stopped section stays stopped, or the end of the swab would give it glass.
+pub fn Section.swab(edit self, lumps: Skips) {
+  if @state is not :stopped { @state = :swabbing(lumps) }
+}
 
 // Unlike a timing, a cooling doesn't go with a lump, so it acts on the glass that's already here.
 pub fn Section.set_cooling(edit self, cooling: Cooling) { @molds.cooling = cooling }
@@ -215,15 +237,17 @@ pub fn Section.offer(edit self, new_pass: Pass) {
   }
 
   // A running section only diverts a lump that would run into one that it holds.
-  spec is_caught = old @is_running and (old @lumps).all(lump => new_pass.can_follow(lump.pass))
+  spec is_caught =
+    old @state == :running and (old @lumps).all(lump => new_pass.can_follow(lump.pass))
   claim @received() == (old self).received() + if is_caught { 1 } else { 0 }
   claim @tally.offered == old @tally.offered + 1
+  claim @state == (old @state).after(1)
   claim identical(
     @lumps,
     if is_caught { old @lumps + [Lump { pass: new_pass }] } else { old @lumps },
   )
 
-  claim if old @is_running and (old self).is_steady(new_pass.timing) { is_caught }
+  claim if old @state == :running and (old self).is_steady(new_pass.timing) { is_caught }
 
   prove every lump in @lumps {
     if lump.pass.timing == new_pass.timing { new_pass.can_follow(lump.pass) }
@@ -232,11 +256,15 @@ pub fn Section.offer(edit self, new_pass: Pass) {
   }
 
   @tally.offered += 1
-  if @is_running and @lumps.all(lump => new_pass.can_follow(lump.pass)) {
+  if @state is :running and @lumps.all(lump => new_pass.can_follow(lump.pass)) {
     proof pass.clear_pass_is_apart_from_itself(new_pass)
     @lumps.push(Lump { pass: new_pass })
   } else {
     @tally.diverted += 1
+  }
+
+  if @state is :swabbing(left) {
+    @state = if left == 1 { :running } else { :swabbing(left - 1) }
   }
 }
 

@@ -50,6 +50,31 @@ test "a stopped section finishes what it holds, and diverts the rest until it's 
   expect section.lumps.size == 1
 }
 
+test "a swab skips just that many lumps, while the section finishes what it holds" {
+  lumps = each(1..=20)
+  var section = Section()
+  section.take_turn(0)
+  section.swab(lumps)
+  for skipped in 0..lumps {
+    expect section.state == :swabbing(lumps - skipped)
+    section.take_turn(1 + skipped)
+  }
+
+  expect section.state == :running
+  section.take_turn(1 + lumps)
+  expect section.tally == Tally { offered: lumps + 2, diverted: lumps, bottles: 1 }
+  expect section.lumps.size == 1
+}
+
+test "a lump that would have gone by anyway is one of a swab's" {
+  var section = Section()
+  section.take_turn(0, [(off(:arm), 335), (on(:blow_head), 10), (on(:blank_mold), 5)])
+  section.swab(1)
+  for cycle_number in 1..5 { section.take_turn(cycle_number) }
+
+  expect section.tally.diverted == 1
+}
+
 test "one lump goes by if the new timing would run into the old" {
   var section = Section()
   section.take_turn(0, [(off(:arm), 335), (on(:blow_head), 10), (on(:blank_mold), 5)])
