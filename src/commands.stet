@@ -40,6 +40,7 @@ pub fn run(command: Command) -> List<Text> fails Refusal | Canceled {
     :set(edits) => change(machine => machine.change(edits))
     :stop(section) => change(machine => machine.set_running(section, false))
     :start(section) => change(machine => machine.set_running(section, true))
+    :swab(section, lumps) => change(machine => machine.swab(section, lumps))
     :advance(cycles) => change(machine => machine.advance(cycles))
   }
 }

@@ -10,8 +10,8 @@ const trial_cycles = 100
 // `added` is what a trial run would add to the section's tally.
 pub data Forecast { settled: Glass, added: Tally }
 
-// Tries a change on a copy of the machine, with every section running, and returns a forecast for
-// each.
+// Tries a change on a copy of the machine, with every stopped section started, and returns a
+// forecast for each section. A swab runs its course, as it would on the real machine.
 pub fn try_change(machine: Machine, edits: [Edit]) -> List<Forecast> fails Refusal {
   // It refuses just what SET would.
   claim succeeds == machine.setup.accepts(edits)
@@ -26,7 +26,10 @@ pub fn try_change(machine: Machine, edits: [Edit]) -> List<Forecast> fails Refus
 
   var trial = copy machine
   trial.change(edits)
-  for section in 0..trial.sections.size { trial.set_running(section, true) }
+  for section in 0..trial.sections.size {
+    if trial.sections[section].state is :stopped { trial.set_running(section, true) }
+  }
+
   trial.advance(trial_cycles)
 
   List.filled_by(trial.sections.size, section => Forecast {

@@ -666,3 +666,106 @@ test "while another client makes a change, FORECAST and WINDOW see all of it or 
     expect questions.map(question => ask(question)) == after
   })
 }
+
+// ## SWAB
+
+test "SWAB diverts a section's next lumps, and then it takes glass again by itself" {
+  with_sections(2, () => {
+    carry_out(["ADVANCE 100", "SWAB 1 3"])
+    expect report_line(1)
+      == "1 swabbing lumps=100 bottles=99 slumped=0 cracked=0 diverted=0 forming=1"
+
+    carry_out(["ADVANCE 2"])
+    expect report_line(1)
+      == "1 swabbing lumps=102 bottles=100 slumped=0 cracked=0 diverted=2 forming=0"
+
+    carry_out(["ADVANCE 1"])
+    expect report_line(1)
+      == "1 running lumps=103 bottles=100 slumped=0 cracked=0 diverted=3 forming=0"
+
+    carry_out(["ADVANCE 10"])
+    expect answer("REPORT") == [
+      "1 running lumps=113 bottles=109 slumped=0 cracked=0 diverted=3 forming=1",
+      "2 running lumps=113 bottles=111 slumped=0 cracked=0 diverted=0 forming=2",
+      "total lumps=226 bottles=220 slumped=0 cracked=0 diverted=3 forming=3",
+    ]
+  })
+}
+
+test "the molds cool during a long swab, and crack the next bottles" {
+  with_sections(2, () => {
+    carry_out(["ADVANCE 100", "SWAB 2 20", "ADVANCE 20"])
+    expect answer("HEAT")[1].starts_with("2 blank_mold_c=274 blow_mold_c=303 ")
+
+    carry_out(["ADVANCE 30"])
+    expect report_line(2)
+      == "2 running lumps=150 bottles=125 slumped=0 cracked=3 diverted=20 forming=2"
+  })
+}
+
+test "a second SWAB replaces the number still to be skipped" {
+  with_sections(2, () => {
+    carry_out(["SWAB 1 5", "ADVANCE 2", "SWAB 1 1", "ADVANCE 4"])
+    expect report_line(1) == "1 running lumps=6 bottles=2 slumped=0 cracked=0 diverted=3 forming=1"
+  })
+}
+
+test "START ends a swab early" {
+  with_sections(2, () => {
+    carry_out(["SWAB 1 10", "ADVANCE 2", "START 1"])
+    expect report_line(1) == "1 running lumps=2 bottles=0 slumped=0 cracked=0 diverted=2 forming=0"
+
+    carry_out(["ADVANCE 4"])
+    expect report_line(1) == "1 running lumps=6 bottles=3 slumped=0 cracked=0 diverted=2 forming=1"
+  })
+}
+
+test "a new speed and cooling are taken up during a swab" {
+  with_sections(2, () => {
+    change = "SET speed=11 2.blank_mold.cooling=20 2.blow_mold.cooling=20"
+    carry_out(["ADVANCE 100", "SWAB 2 20", change, "ADVANCE 20"])
+    expect answer("HEAT")[1].starts_with("2 blank_mold_c=391 blow_mold_c=434 ")
+    expect answer("STATUS")[0].starts_with("speed=11.0 ")
+    expect report_line(2)
+      == "2 running lumps=120 bottles=100 slumped=0 cracked=0 diverted=20 forming=0"
+  })
+}
+
+test "a SWAB that's misused says how, with a bad section first, and swabs nothing" {
+  with_sections(2, () => {
+    for words in ["1 0", "1 21", "1 2.5"] { expect ask("SWAB {words}") == "ERR bad lumps" }
+    for words in ["3 2", "all 2", "3 0"] { expect ask("SWAB {words}") == "ERR bad section" }
+    for words in ["", "1", "1 2 3"] { expect ask("SWAB {words}") == "ERR usage SWAB section lumps" }
+    for section in 1..=2 {
+      expect report_line(section).starts_with("{section} running ")
+    }
+  })
+}
+
+test "a stopped section gets no glass until START, whatever is swabbed" {
+  swab = "SWAB 1 {each(2, 20)}"
+  (first, second) = each(("STOP 1", swab), (swab, "STOP 1"))
+  with_sections(2, () => {
+    carry_out([first, second])
+    expect stopped_sections() == [1]
+
+    carry_out(["ADVANCE 5"])
+    expect report_line(1) == "1 stopped lumps=5 bottles=0 slumped=0 cracked=0 diverted=5 forming=0"
+
+    carry_out(["START 1", "ADVANCE 1"])
+    expect report_line(1) == "1 running lumps=6 bottles=0 slumped=0 cracked=0 diverted=5 forming=1"
+  })
+}
+
+test "FORECAST counts the rest of a swab, and leaves it under way" {
+  with_sections(2, () => {
+    carry_out(["ADVANCE 100", "SWAB 2 20", "ADVANCE 5"])
+    expect answer("FORECAST")[1].ends_with(" bottles=80 slumped=0 cracked=3 diverted=15")
+    expect report_line(2)
+      == "2 swabbing lumps=105 bottles=100 slumped=0 cracked=0 diverted=5 forming=0"
+
+    carry_out(["ADVANCE 100"])
+    expect report_line(2)
+      == "2 running lumps=205 bottles=180 slumped=0 cracked=3 diverted=20 forming=2"
+  })
+}

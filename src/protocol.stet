@@ -2,6 +2,7 @@
 import ./cycle { Angle, Speed, Tenths }
 import ./heat { Mold, Percent }
 import ./mechanisms { Mechanism }
+import ./section { Skips }
 import ./setup { Edit, Scope, SectionCount }
 import ./timing { Edge, Event }
 
@@ -23,9 +24,10 @@ pub type Command =
   | window(List<Edit>)
   | stop(section: Size)
   | start(section: Size)
+  | swab(section: Size, lumps: Skips)
   | advance(Cycles)
 
-pub type Expected = section | setting | angle | speed | cooling | cycles
+pub type Expected = section | setting | angle | speed | cooling | lumps | cycles
 
 pub type ParseError =
   | unknown  // The line doesn't begin with a command.
@@ -48,6 +50,7 @@ const forms: List<Text> = [
   "WINDOW [setting=value ...]",
   "STOP section",
   "START section",
+  "SWAB section lumps",
   "ADVANCE cycles",
 ]
 
@@ -70,6 +73,8 @@ pub fn parse(line: [u8], sections: SectionCount) -> Command {
     ["window", ..] => :window(parse_edits(words[1..], sections))
     ["stop", section] => :stop(parse_section(section, sections))
     ["start", section] => :start(parse_section(section, sections))
+    ["swab", section, lumps] =>
+      :swab(parse_section(section, sections), parse_skips(lumps) else fail ParseError.bad(:lumps))
     ["advance", cycles] => :advance(parse_cycles(cycles) else fail ParseError.bad(:cycles))
     [word, ..] => fail ParseError.usage(form_of(word) else fail ParseError.unknown)
     [] => fail ParseError.unknown
@@ -118,6 +123,7 @@ fn parse_event(mechanism: Str, edge: Str) -> Event? {
   Event { mechanism: try Mechanism.from_name(mechanism), edge: try Edge.from_name(edge) }
 }
 
+fn parse_skips(word: Str) -> Skips? { Skips.of(try word.parse_digits(10)) }
 fn parse_cycles(word: Str) -> Cycles? { Cycles.of(try word.parse_digits(10)) }
 fn parse_speed(word: Str) -> Speed? { Speed.of(try Tenths.read(word)) }
 fn parse_angle(word: Str) -> Angle? { Angle.of(try Tenths.read(word)) }

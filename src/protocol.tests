@@ -37,6 +37,14 @@ test "a section has to exist" {
   expect parse_line("CHECK {section}.arm.on=200") fails :bad(:section)
 }
 
+test "a swab skips a whole number of lumps from 1 to 20" {
+  expect parse_line("SWAB 1 1") == :swab(0, 1)
+  expect parse_line("swab 6 20") == :swab(5, 20)
+
+  lumps = each("0", "21", "-1", "3.0", "x", "99999999999999999999")
+  expect parse_line("SWAB 1 {lumps}") fails :bad(:lumps)
+}
+
 test "a setting has to exist, and to have a value" {
   word = each("speed", "arm.on=1", "1.leg.on=1", "1.arm.up=1", "1.arm.on.off=1", "=")
   expect parse_line("SET speed=10 {word}") fails :bad(:setting)
