@@ -281,3 +281,47 @@ test "at a steady speed, a lump is diverted exactly when the stopwatch finds the
 
   expect 100 < pauses < pairs - 100
 }
+
+// ## Swabs
+
+// Three machines get the same random changes. In the first, one section is swabbed now and then. In
+// the second, an engineer sends it STOP and START at just the right moments, and the third runs on.
+test "a swab does what a well-timed STOP and START would, and diverts no other section's lumps" {
+  sections = each(1, 2, 7, 12)
+  var rng = random.new(each(0..5))
+  var swabbed = Machine(sections), by_hand = Machine(sections), unswabbed = Machine(sections)
+  chosen = rng.below(sections)
+  var left = 0, finished = 0
+  for cut in 0..300 * sections {
+    change = random_change(edit rng, swabbed)
+    if swabbed.setup.changed(change) succeeds {
+      swabbed.change(change)
+      by_hand.change(change)
+      unswabbed.change(change)
+    }
+
+    if rng.below(15 * sections) == 0 {
+      left = 1 + rng.below(20)
+      swabbed.swab(chosen, left)
+    }
+
+    by_hand.set_running(chosen, left == 0)
+    swabbed.step()
+    by_hand.step()
+    unswabbed.step()
+    if cut % sections == chosen and left > 0 {
+      left -= 1
+      if left == 0 { finished += 1 }
+    }
+
+    expect swabbed.setup == unswabbed.setup and swabbed.speed == by_hand.speed
+    for at, section in swabbed.sections {
+      same = by_hand.sections[at]
+      expect section.tally == same.tally and section.lumps == same.lumps
+      expect section.molds == same.molds
+      expect at == chosen or section.tally.diverted == unswabbed.sections[at].tally.diverted
+    }
+  }
+
+  expect finished > 3
+}

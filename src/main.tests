@@ -3,6 +3,7 @@ import sim
 import tasks
 import server/scenarios { checkpoint, send_sigterm, wait, write_bytes }
 import ./heat { Mold, Percent }
+import ./section { Skips }
 import ./thermometer { Contacts, Shift }
 
 with scenarios
@@ -520,7 +521,7 @@ type Pair = Int where 1 <= it <= 2
 type Gear = Int where 5 <= it <= 14
 
 // Something that an engineer does to a machine with two sections. Some of these are refused.
-type Action = stop(Pair) | start(Pair) | advance(u8) | set(Setting)
+type Action = stop(Pair) | start(Pair) | swab(Pair, Skips) | advance(u8) | set(Setting)
 
 type Setting = speed(Gear) | cooling(Pair, Mold, Percent) | late_arm(Pair) | usual_arm(Pair)
 type Actions = List<Action> where it.size <= 12
@@ -539,6 +540,7 @@ fn Action.request(self) -> Text {
   match self {
     :stop(at) => "STOP {at}"
     :start(at) => "START {at}"
+    :swab(at, lumps) => "SWAB {at} {lumps}"
     :advance(cycles) => "ADVANCE {cycles}"
     :set(setting) => "SET {setting.words()}"
   }
@@ -567,7 +569,8 @@ test "whatever was done before, FORECAST and WINDOW change nothing, and FORECAST
     }
 
     if reply.starts_with("ERR") { return }
-    carry_out(["START 1", "START 2", "ADVANCE 100"])
+    for section in stopped_sections() { carry_out(["START {section}"]) }
+    carry_out(["ADVANCE 100"])
     after = answer("REPORT")
     for _ in 0..5 { carry_out(["ADVANCE 1000"]) }
     heat = answer("HEAT")
@@ -767,5 +770,29 @@ test "FORECAST counts the rest of a swab, and leaves it under way" {
     carry_out(["ADVANCE 100"])
     expect report_line(2)
       == "2 running lumps=205 bottles=180 slumped=0 cracked=3 diverted=20 forming=2"
+  })
+}
+
+test "a swab ends by the clock too" {
+  with_live_server(() => {
+    carry_out(["SWAB 1 3"])
+    wait(14s)  // Section 1's turns come at 3 s, 9 s and 15 s.
+    expect report_line(1) == "1 swabbing lumps=2 bottles=0 slumped=0 cracked=0 diverted=2 forming=0"
+
+    wait(8s)
+    expect report_line(1) == "1 running lumps=4 bottles=0 slumped=0 cracked=0 diverted=3 forming=1"
+  })
+}
+
+test "when clients swab, stop and advance at once, the stop holds and the swab is exact" {
+  with_sections(2, () => {
+    requests = ["SWAB 1 2", "STOP 1", "SWAB 2 3", "ADVANCE 2"]
+    _ = simulate(only: [], () => tasks.map(requests, request => {
+      expect send(request, request) == "OK 0"
+    }))
+
+    carry_out(["ADVANCE 10"])
+    expect stopped_sections() == [1]
+    expect report_line(2) == "2 running lumps=12 bottles=7 slumped=0 cracked=0 diverted=3 forming=2"
   })
 }

@@ -81,6 +81,7 @@ fn check_load(port: net.Port) {
       "STOP {section}",
       "ADVANCE 1000",
       "START {section}",
+      "SWAB {section} 20",
       "LIMIT",
       "HEAT",
       "FORECAST",
