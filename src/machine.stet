@@ -42,6 +42,18 @@ pub type Machine {
   // **A stopped section never receives glass.**
   claim every method { stopped_get_nothing(old @sections, @sections) }
 
+  // **A section catches no glass while it's being swabbed.** However many lumps it's offered, all
+  // that it had left to skip are diverted.
+  claim every method { swabbed_get_nothing(old @sections, @sections) }
+
+  // Left alone, a swab lasts for just that many of its section's turns.
+  claim every method except [set_running, swab] {
+    every at, section in old @sections {
+      @sections[at].state
+        == section.state.after(@sections[at].tally.offered - section.tally.offered)
+    }
+  }
+
   // Nothing else stops or starts a section, or changes what the engineers have set.
   claim every method except [set_running] {
     every at, section in old @sections {
@@ -54,6 +66,15 @@ pub type Machine {
 spec fn stopped_get_nothing(before: [Section], after: [Section]) -> Bool {
   before.size == after.size and every at, section in before {
     if section.state == :stopped { after[at].received() == section.received() }
+  }
+}
+
+spec fn swabbed_get_nothing(before: [Section], after: [Section]) -> Bool {
+  before.size == after.size and every at, section in before {
+    if section.state is :swabbing(left) {
+      after[at].tally.diverted - section.tally.diverted
+        >= min(left, after[at].tally.offered - section.tally.offered)
+    }
   }
 }
 
@@ -100,6 +121,15 @@ pub fn Machine.set_running(edit self, section: Size, is_running: Bool) {
 
 pub fn Machine.swab(edit self, section: Size, lumps: Skips) {
   require section < @sections.size
+
+  // It replaces any swab that's under way, and never starts a section that's stopped.
+  claim @sections[section].state
+    == if (old @sections)[section].state == :stopped { :stopped } else { :swabbing(lumps) }
+
+  // Nothing else changes, in that section or in any other.
+  claim @sections[section].has_same_work((old @sections)[section])
+  claim every at, other in old @sections { at == section or identical(@sections[at], other) }
+  claim @speed == old @speed and @cuts == old @cuts
 
   @sections[section].swab(lumps)
 }
@@ -294,5 +324,15 @@ pub fn Machine.advance(edit self, cycles: Size) {
     }
   }
 
-  for _ in 0..cycles * @sections.size { @step() }
+  for _ in 0..cycles * @sections.size {
+    invariant every at, section in old @sections {
+      @sections[at].tally.offered >= section.tally.offered
+        and @sections[at].state
+          == section.state.after(@sections[at].tally.offered - section.tally.offered)
+    }
+
+    invariant swabbed_get_nothing(old @sections, @sections)
+
+    @step()
+  }
 }
