@@ -78,6 +78,36 @@ Twice the air on the blow molds opens the window up to the limit. Changing both 
 27 bottles while the molds cooled down. The present speed of 10 is in the new window too, so the
 engineer turns up the air first, and speeds up once FORECAST shows no rejects.
 
+## Swabbing
+A section has to go without glass while its molds are oiled. Start again with
+`--manual --sections 2`:
+
+    > ADVANCE 100
+    OK 0
+    > SWAB 1 3
+    OK 0
+    > ADVANCE 2
+    OK 0
+    > REPORT
+    OK 3
+    1 swabbing lumps=102 bottles=100 slumped=0 cracked=0 diverted=2 forming=0
+    2 running lumps=102 bottles=100 slumped=0 cracked=0 diverted=0 forming=2
+    total lumps=204 bottles=200 slumped=0 cracked=0 diverted=2 forming=2
+    > ADVANCE 11
+    OK 0
+    > REPORT
+    OK 3
+    1 running lumps=113 bottles=109 slumped=0 cracked=0 diverted=3 forming=1
+    2 running lumps=113 bottles=111 slumped=0 cracked=0 diverted=0 forming=2
+    total lumps=226 bottles=220 slumped=0 cracked=0 diverted=3 forming=3
+
+Section 1 finishes the glass that it has, lets three lumps go by, and then takes glass again by
+itself. Its molds cool as any empty molds do, so a long swab may crack the next bottles. Changes of
+timing, cooling and speed are checked and taken up as usual meanwhile.
+
+A second SWAB replaces the number still to be skipped, and START ends a swab early. A section that's
+stopped, before a swab or during it, stays stopped until START.
+
 ## The machine
 A shear cuts one lump for each section in every cycle, and the sections take turns at even steps. A
 section's angles count from its own turn, so all of them can use the same numbers.
@@ -125,7 +155,8 @@ a speed, and heat is never a reason to refuse a change.
 
 **FORECAST.** `settles` and the two temperatures are what HEAT would come to show if the section ran
 on like that for good, however warm its molds are now. The four counts are what REPORT would add if
-the change were made now, every stopped section were started, and 100 cycles were run.
+the change were made now, every stopped section were started, and 100 cycles were run. A swab
+that's under way runs its course.
 
 **WINDOW.** A good speed is one that can be set, and at which every section, stopped or not, settles
 to good bottles. `below:` and `beyond:` say what goes wrong at 0.1 less than the slowest and 0.1
@@ -144,9 +175,10 @@ lines, or one `ERR` line. Sections count from 1.
 | `FORECAST [setting=value ...]` | What each section's glass would come to, with that change or as it's set. Refuses what CHECK would, and changes nothing |
 | `WINDOW [setting=value ...]` | The slowest and fastest good speeds for that timing and cooling. Refuses what CHECK would, and changes nothing |
 | `STOP section`, `START section` | A stopped section finishes the glass that it has, and its lumps are diverted |
+| `SWAB section lumps` | Diverts the section's next 1 to 20 lumps, and then it runs on. A stopped section stays stopped |
 | `ADVANCE cycles` | Runs 1 to 1,000 cycles at once |
 | `LIMIT` | The fastest speed at which nothing collides, and what would collide beyond it |
-| `REPORT` | What became of each section's lumps. Those that are `forming` are still in it |
+| `REPORT` | Whether each section is `running`, `swabbing` or `stopped`, and what became of its lumps. Those that are `forming` are still in it |
 | `HEAT` | Each section's mold temperatures, and the heat drawn from its last lump |
 | `COOLING` | Each section's cooling, as it was last set |
 | `STATUS` | The speed now, the speed that's set, and how far the machine has run |
@@ -158,7 +190,7 @@ lines, or one `ERR` line. Sections count from 1.
 |-|-|
 | `ERR collision section=N at=ANGLE A B` | A and B would meet there. `arm.advance` is one stroke, and `arm` is all its time away from home |
 | `ERR order section=N A after B` | Nothing would collide, but A has to come before B |
-| `ERR bad WHAT` | A `section`, `setting`, `angle`, `speed`, `cooling` or number of `cycles` isn't valid |
+| `ERR bad WHAT` | A `section`, `setting`, `angle`, `speed`, `cooling` or number of `lumps` or `cycles` isn't valid |
 | `ERR usage FORM` | The command has too many or too few words |
 | `ERR unknown`, `ERR too_long`, `ERR full` | The line isn't a command, it's too long, or the server has no room. The connection is closed |
 
@@ -174,7 +206,10 @@ Unless it says otherwise, each is about calls that return.
   of order if nothing in that section collides.
 - LIMIT always finds an answer. Every speed up to it can be set, and none above it. Its `beyond:`
   reason is a real collision at 0.1 more, in the lowest section that has one.
-- STOP and START change only whether their own section runs. SET touches no lump and no count.
+- STOP and START change only whether their own section runs, and end any swab there. SET touches no
+  lump, no count and no swab.
+- SWAB changes only how many lumps its own section has left to skip, and no setting. A stopped
+  section stays stopped until START.
 - A change of cooling alone is always accepted, and leaves the angles and the speed as they were. At
   each cut, the section whose turn it is takes up its set cooling, and the others keep theirs.
 
@@ -187,8 +222,10 @@ Unless it says otherwise, each is about calls that return.
 **Lumps**
 - The sections take turns at even steps. Only the one whose turn it is can catch a lump, which has
   that section's timing, and keeps it.
-- A stopped section never catches a lump. A running one never diverts a lump once all that it holds
-  have its present timing.
+- A section that's stopped or being swabbed never catches a lump. Any other never diverts a lump
+  once all that it holds have its present timing.
+- Left alone, a swab diverts just the number of lumps that was asked for, and then its section is
+  running again.
 - Every lump that's cut is counted once, as a bottle, slumped, cracked, diverted or still forming.
   It stops forming at the first cut after its planned motions end, two cycles after its own at most.
 - A finished lump is counted under the section that formed it, as slumped, cracked or a bottle by
@@ -210,6 +247,8 @@ Unless it says otherwise, each is about calls that return.
   changes. Random live changes to 1 to 12 sections are replayed against a stopwatch model that has
   its own rules, which also checks the tables of clearances and working order.
 - That at a steady speed, a change of timing only diverts a lump if the last one is in its way.
+- That a swab does what a well-timed STOP and START would, to the counts, the heat and the speed,
+  and that the other sections divert no more lumps than without it, among random live changes.
 - How the heat flows. HEAT's figures are compared with a separate model at steady speeds and
   several coolings, and a section's heat is checked not to depend on the number of sections.
 - That the machine settles to the temperatures that FORECAST and WINDOW go by. With random timings

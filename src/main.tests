@@ -37,7 +37,7 @@ fn readme_section(title: Str) -> List<Text> {
 }
 
 test "each session in README.md gets the replies that it shows" {
-  title = each("A session", "Reaching 13.3")
+  title = each("A session", "Reaching 13.3", "Swabbing")
   shown = readme_section(title).filter_map(line => copy try line.strip_prefix("    "))
   requests = shown.filter_map(line => copy try line.strip_prefix("> "))
   expect not requests.is_empty()
