@@ -195,9 +195,10 @@ lines, or one `ERR` line. Sections count from 1.
 | `ERR unknown`, `ERR too_long`, `ERR full` | The line isn't a command, it's too long, or the server has no room. The connection is closed |
 
 ## What's proved
-These are about the machine's own code, and stop short of reading requests and wording replies.
-"Collide" and "working order" mean by the program's own copies of the table and the list above.
-Unless it says otherwise, each is about calls that return.
+These rules are proved of the simulated machine. Reading requests, wording replies and keeping time
+with the clock are only tested. So is whether the program's lists of what collides, and of the
+working order, match those above. Unless a rule says so, it isn't proved that a command always
+finishes, only that the rule holds when it does.
 
 **Changes**
 - A change is accepted exactly when it leaves every section in working order, with no collision at
@@ -205,7 +206,7 @@ Unless it says otherwise, each is about calls that return.
 - A refusal names a real fault, in the lowest section that has one. It only names steps that are out
   of order if nothing in that section collides.
 - LIMIT always finds an answer. Every speed up to it can be set, and none above it. Its `beyond:`
-  reason is a real collision at 0.1 more, in the lowest section that has one.
+  reason is a real collision at a speed 0.1 higher, in the lowest section that has one.
 - STOP and START change only whether their own section runs, and end any swab there. SET touches no
   lump, no count and no swab.
 - SWAB changes only how many lumps its own section has left to skip, and no setting. A stopped
@@ -214,38 +215,41 @@ Unless it says otherwise, each is about calls that return.
   each cut, the section whose turn it is takes up its set cooling, and the others keep theirs.
 
 **Collisions and speed**
-- The motions planned for the lumps that a section holds never collide, even if their timings
-  differ. The machine never runs faster than any of those plans was checked for.
-- The machine is at the set speed within two cycles, whatever timings change in that time. It gets
+- When a lump is caught, its strokes are planned in angles. The plans in a section never collide,
+  even if their timings differ, and the machine never runs faster than they were checked for. That
+  this keeps the mechanisms apart in seconds, while the speed changes, is only tested.
+- The machine reaches a new speed within two cycles, whatever timings change in that time. It gets
   there at the next cut if that speed is lower, or if no lump is left that has an older timing.
 
 **Lumps**
 - The sections take turns at even steps. Only the one whose turn it is can catch a lump, which has
   that section's timing, and keeps it.
-- A section that's stopped or being swabbed never catches a lump. Any other never diverts a lump
-  once all that it holds have its present timing.
+- A section that's stopped or being swabbed never catches a lump. A running section only diverts
+  one while it still holds a lump with an older timing.
 - Left alone, a swab diverts just the number of lumps that was asked for, and then its section is
-  running again.
+  running again. That it makes no other section divert a lump is only tested.
 - Every lump that's cut is counted once, as a bottle, slumped, cracked, diverted or still forming.
-  It stops forming at the first cut after its planned motions end, two cycles after its own at most.
+- A lump is finished at the first cut after its planned strokes end. None is forming for more than
+  two cycles.
 - A finished lump is counted under the section that formed it, as slumped, cracked or a bottle by
   the temperatures given above. Working out how hot it was is only tested.
 - ADVANCE runs just the cycles that were asked for.
 - Moving on to the next cut never panics, until there have been 2⁶³ − 1 cuts. That's the limit of a
   run, and nonstop ADVANCE would take thousands of years to reach it.
 
-**Looking ahead.** These take the settled temperatures as given. Working those out is only tested.
+**Looking ahead.** FORECAST's counts are only tested. So are the temperatures that a section settles
+to, which these rules take as given.
 - FORECAST refuses just the changes that SET would, and names a real fault. What it says a section
   settles to depends only on what would be set.
 - Every speed from WINDOW's `slowest` to its `fastest` is good, and no slower one is. It only says
-  `none` if no speed is good.
-- Its `below:` and `beyond:` reasons are real at 0.1 less and 0.1 more, in the lowest section that
-  has one. It only names a harm at a speed that can be set.
+  `none` if no speed is good. That none is good at 0.2 or more above `fastest` is only tested.
+- Its `below:` and `beyond:` reasons are real at speeds 0.1 outside the window, and name the lowest
+  section that has one. It only names spoiled glass at a speed that can be set.
 
 ## What's only tested
-- That those plans, which are in angles, keep the mechanisms apart in seconds while the speed
-  changes. Random live changes to 1 to 12 sections are replayed against a stopwatch model that has
-  its own rules, which also checks the tables of clearances and working order.
+- That the mechanisms stay apart in seconds while the speed changes. Random live changes to 1 to 12
+  sections are replayed against a stopwatch model that has its own rules, which also checks the
+  tables of clearances and working order.
 - That at a steady speed, a change of timing only diverts a lump if the last one is in its way.
 - That a swab does what a well-timed STOP and START would, to the counts, the heat and the speed,
   and that the other sections divert no more lumps than without it, among random live changes.
