@@ -413,6 +413,36 @@ test "a change that's refused leaves the cooling, the angles and the speed as th
   })
 }
 
+test "a value with a sign or an exponent is refused, and changes nothing" {
+  command = each("SET", "CHECK", "FORECAST", "WINDOW")
+  with_sections(2, () => {
+    for (change, what) in [
+      ("speed=+1", "speed"),
+      ("speed=1e1", "speed"),
+      ("speed=100E-1", "speed"),
+      ("speed=11 1.blow_head.off=+5", "angle"),
+      ("1.blank_mold.on=-0", "angle"),
+      ("1.blow_mold.cooling=+20", "cooling"),
+      ("all.blow_mold.cooling=1e2", "cooling"),
+    ] {
+      expect ask("{command} {change}") == "ERR bad {what}"
+    }
+
+    expect ask("STATUS").contains(" set_speed=10.0 ")
+    expect answer("TIMING 1").has("blow_head on=316.0 off=60.0")
+    expect answer("COOLING") == usual_cooling
+  })
+}
+
+test "a value may begin with its point, or end in zeros" {
+  with_sections(2, () => {
+    carry_out(["SET speed=10.50 1.blank_mold.on=.5 1.blow_mold.cooling=100.20"])
+    expect ask("STATUS").contains(" set_speed=10.5 ")
+    expect answer("TIMING 1").has("blank_mold on=0.5 off=178.0")
+    expect answer("COOLING")[0] == "1 blank_mold=100.0 blow_mold=100.2"
+  })
+}
+
 test "HEAT agrees with a separate model at any cooling, in just the section that has it" {
   sections = each(2, 7)
   (blank_percent, blow_percent) = each((20, 300), (300, 20), (75, 150))
