@@ -54,3 +54,84 @@ test "a setting has to exist, and to have a value" {
 test "no line makes the parser panic" (start: Text, rest: List<u8>) {
   _ = parse(concat([each("", "SET ", "SET 1.arm.on="), start, rest]), 6) catch _ { return }
 }
+
+// ## Numbers
+
+// The tenths that a word spells, if it's digits with at most one point, and isn't too precise or
+// far too large. This reads it a digit at a time, and shares nothing with the parser.
+fn plain_tenths(word: Str) -> Int? {
+  (whole, after_point) = word.cut('.')
+  fraction = after_point else ""
+  if whole.is_empty() and fraction.is_empty() { return none }
+
+  var tenths = 0
+  for at, byte in concat([whole, fraction, "0"]) {
+    digit = try "0123456789".find(byte)
+    if at <= whole.size { tenths = tenths * 10 + digit } else if digit != 0 { return none }
+    if tenths > 1_000_000 { return none }
+  }
+
+  tenths
+}
+
+// Each place where a request has a number, which goes at the `#`. The range is in tenths.
+table Slot | request: Str                     | lowest: Int | highest: Int | has_point: Bool {
+  speed    | "SET speed=#"                    | 10          | 600          | true
+  angle    | "CHECK 1.arm.on=#"               | 0           | 3_599        | true
+  cooling  | "WINDOW all.blow_mold.cooling=#" | 200         | 3_000        | true
+  section  | "STOP #"                         | 10          | 60           | false
+  lumps    | "SWAB 1 #"                       | 10          | 200          | false
+  cycles   | "ADVANCE #"                      | 10          | 10_000       | false
+}
+
+// The tenths that the parser takes a word for, or none if it refuses it with this slot's error.
+fn Slot.parsed_tenths(self, word: Str) -> Int? {
+  command = parse_line(@request.replace("#", word)) catch e {
+    expect e is :bad(what) and what.name == @name
+    return none
+  }
+
+  match command {
+    :set([:speed(speed)]) => speed.units
+    :check([:angle(_, _, angle)]) => angle.units
+    :window([:cooling(_, _, percent)]) => percent.units
+    :stop(section) => (section + 1) * 10
+    :swab(_, lumps) => lumps * 10
+    :advance(cycles) => cycles * 10
+    else => panic("no slot gives {command}")
+  }
+}
+
+fn Slot.allowed_tenths(self, word: Str) -> Int? {
+  tenths = try plain_tenths(word)
+  if @lowest <= tenths <= @highest and (@has_point or not word.has('.')) { tenths } else { none }
+}
+
+fn Slot.misread(self, words: [Text]) -> List<Text> {
+  words.filter(word => @parsed_tenths(word) != @allowed_tenths(word))
+}
+
+test "every short number is taken as the plain number that was written, or refused" {
+  slot = each(Slot.all)
+  var words: List<Text> = [""]
+  for _ in 0..5 {
+    words = words.flat_map(word => "0129.+-E_,x".char_list().map(next => "{word}{next}"))
+    expect slot.misread(words) == []
+  }
+}
+
+test "so is one that's long, or has any other character in it" (slot: Slot, other: Char) {
+  if other is ' ' | '\t' | '\n' | '\r' | '\u{c}' { return }  // These would end the word.
+
+  zeros = "0".repeat(4_000)
+  words: List<Text> = [
+    "{other}20",
+    "2{other}0",
+    "20{other}",
+    "{zeros}20.{zeros}",
+    "20.{zeros}1",
+    "2{zeros}",
+    "18446744073709551636",  // 2⁶⁴ + 20
+  ]
+  expect slot.misread(words) == []
+}
