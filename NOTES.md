@@ -27,6 +27,7 @@
 11. FORECAST and WINDOW answer within a second with 12 sections, and the clock keeps time meanwhile.
 12. A section catches no glass while it's being swabbed.
 13. A swab changes no setting, and diverts no other section's lumps.
+14. A value is either taken as the plain number that I wrote, or refused with nothing changed.
 
 ## Other rules
 - Mechanisms of different sections never meet. The travel times, clearances and figures for heat are
@@ -38,6 +39,7 @@
 - The blank mold can't start closing before 0°. The blank side's events and `arm.on` have to come
   before 360°, when the next lump arrives.
 - Zeros at the end of a value don't count as decimal places, so `100.20` is read as 100.2.
+- A value may begin or end with its point, as in `.5` and `10.`.
 - A lump that's harmed twice counts under the first harm.
 - REPORT and HEAT show the machine as it was at the last cut, and FORECAST counts on from there.
 - FORECAST and WINDOW are about the machine as it was when they began. If another client changes it

@@ -170,7 +170,7 @@ lines, or one `ERR` line. Sections count from 1.
 
 | Request | What it does |
 |-|-|
-| `SET setting=value ...` | Makes all of the changes, or none. A setting is `speed` (1 to 60 cycles a minute), an angle (0 to 359.9) such as `3.arm.on` or `all.plunger.off`, or a mold's cooling (20 to 300 percent) such as `2.blow_mold.cooling` or `all.blank_mold.cooling`. Values may have one decimal place |
+| `SET setting=value ...` | Makes all of the changes, or none. A setting is `speed` (1 to 60 cycles a minute), an angle (0 to 359.9) such as `3.arm.on` or `all.plunger.off`, or a mold's cooling (20 to 300 percent) such as `2.blow_mold.cooling` or `all.blank_mold.cooling`. A value is digits with at most one point, and no sign or exponent. It may have one decimal place |
 | `CHECK setting=value ...` | Answers as SET would, and changes nothing |
 | `FORECAST [setting=value ...]` | What each section's glass would come to, with that change or as it's set. Refuses what CHECK would, and changes nothing |
 | `WINDOW [setting=value ...]` | The slowest and fastest good speeds for that timing and cooling. Refuses what CHECK would, and changes nothing |
@@ -264,6 +264,7 @@ to, which these rules take as given.
 - That the machine keeps time with the clock, through changes of speed and ADVANCE.
 - Reading requests, calling the right part of the machine for each, and wording replies. The
   sessions above are run as tests, and so is the table of starting angles.
+- That a number is taken as the plain number that was written, or refused.
 - The margins in CLEARANCES, and many clients at once.
 
 ## What's checked as it runs

@@ -125,6 +125,11 @@ fn parse_event(mechanism: Str, edge: Str) -> Event? {
 
 fn parse_skips(word: Str) -> Skips? { Skips.of(try word.parse_digits(10)) }
 fn parse_cycles(word: Str) -> Cycles? { Cycles.of(try word.parse_digits(10)) }
-fn parse_speed(word: Str) -> Speed? { Speed.of(try Tenths.read(word)) }
-fn parse_angle(word: Str) -> Angle? { Angle.of(try Tenths.read(word)) }
-fn parse_percent(word: Str) -> Percent? { Percent.of(try Tenths.read(word)) }
+fn parse_speed(word: Str) -> Speed? { Speed.of(try parse_tenths(word)) }
+fn parse_angle(word: Str) -> Angle? { Angle.of(try parse_tenths(word)) }
+fn parse_percent(word: Str) -> Percent? { Percent.of(try parse_tenths(word)) }
+
+// `read` alone would also take a sign or an exponent, and whoever writes `+1` means one more.
+fn parse_tenths(word: Str) -> Tenths? {
+  if word.bytes.all(byte => byte is '0'..='9' | '.') { Tenths.read(word) } else { none }
+}
