@@ -346,6 +346,25 @@ test "a line that isn't a command closes the connection, and the lines after it 
   })
 }
 
+test "a blank line is answered, and the rest of the script is run" {
+  end = each("\n", "\r\n")
+  with_sections(2, () => {
+    reply = write_bytes("engineer", "STATUS{end}{end}  \t{end}STOP 1{end}", 1s)
+    expect reply.bytes().utf8_lossy()
+      == "OK 1\nspeed=10.0 set_speed=10.0 sections=2 cycles=0 lumps=0\nOK 0\nOK 0\nOK 0\n"
+    expect stopped_sections() == [1]
+  })
+}
+
+test "after a blank line, one that isn't a command still closes the connection" {
+  with_sections(2, () => {
+    reply = write_bytes("stranger", "\nHELLO\nSTOP 1\n", 1s)
+    expect reply.bytes().utf8_lossy() == "OK 0\nERR unknown\n"
+    expect reply.is_closed()
+    expect report_line(1).starts_with("1 running ")
+  })
+}
+
 test "a line that's too long closes the connection" {
   with_server(() => {
     reply = write_bytes("stranger", "MECHANISMS{" ".repeat(9_000)}\n", 1s)
