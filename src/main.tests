@@ -365,6 +365,59 @@ test "after a blank line, one that isn't a command still closes the connection" 
   })
 }
 
+type Gap = space | tab
+
+// A line of a script. A stranger is a line that isn't a command, though most of these look blank.
+type Line = blank(Gaps) | advance(Gaps) | misused | refused | stranger(Gaps, Stranger)
+
+type Gaps = List<Gap> where it.size <= 4
+type Script = List<(Line, Bool)> where it.size <= 8  // The Bool says whether a line ends in CR LF.
+
+table Stranger   | spelling: Str {
+  word           | "HELLO"
+  form_feed      | "\u{c}"
+  vertical_tab   | "\u{b}"
+  lone_return    | "\r "
+  null           | "\u{0}"
+  no_break_space | "\u{a0}"
+}
+
+fn spacing(gaps: Gaps) -> Text {
+  gaps.map(gap => if gap is :tab { "\t" } else { " " }).join("")
+}
+
+fn Line.request_and_reply(self) -> (Text, Text) {
+  match self {
+    :blank(gaps) => (spacing(gaps), "OK 0")
+    :advance(gaps) => ("{spacing(gaps)}ADVANCE 1{spacing(gaps)}", "OK 0")
+    :misused => ("STOP", "ERR usage STOP section")
+    :refused => ("SET 1.arm.on=190", "ERR collision section=1 at=190.0 arm blank_mold")
+    :stranger(gaps, stranger) => ("{spacing(gaps)}{stranger.spelling}", "ERR unknown")
+  }
+}
+
+test "each line of a script is answered and run, up to one that's neither blank nor a command" (
+  script: Script,
+) {
+  var sent = "", replies = "", cycles = 0, is_closed = false
+  for (line, has_return) in script {
+    (request, reply) = line.request_and_reply()
+    sent.add(request + if has_return { "\r\n" } else { "\n" })
+    if is_closed { continue }
+
+    replies.add("{reply}\n")
+    if line is :advance(_) { cycles += 1 }
+    is_closed = line is :stranger(_, _)
+  }
+
+  with_sections(2, () => {
+    reply = write_bytes("script", sent, 1s)
+    expect reply.bytes().utf8_lossy() == replies
+    expect reply.is_closed() == is_closed
+    expect ask("STATUS").contains(" cycles={cycles} ")
+  })
+}
+
 test "a line that's too long closes the connection" {
   with_server(() => {
     reply = write_bytes("stranger", "MECHANISMS{" ".repeat(9_000)}\n", 1s)
