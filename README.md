@@ -166,7 +166,8 @@ is good, the answer is `none`. A speed among the settings only matters to whethe
 
 ## The protocol
 A request is one line of words, in any case, of up to 8,192 bytes. The reply is `OK n` and then n
-lines, or one `ERR` line. Sections count from 1.
+lines, or one `ERR` line. Sections count from 1. A line that's empty, or has only spaces and tabs,
+answers `OK 0` and does nothing.
 
 | Request | What it does |
 |-|-|

@@ -21,6 +21,7 @@ pub data Canceled {}
 // Returns the lines of the answer.
 pub fn run(command: Command) -> List<Text> fails Refusal | Canceled {
   match command {
+    :nothing => []
     :mechanisms => reports.travel_times()
     :timing(section) => report(machine => reports.angles(machine.setup.timings[section]))
     :clearances(section) => report(machine => reports.margins(machine.setup, section))

@@ -340,7 +340,7 @@ test "a command may be in any case, and one that's misused keeps the connection"
 
 test "a line that isn't a command closes the connection, and the lines after it aren't run" {
   with_server(() => {
-    reply = write_bytes("stranger", "{each("HELLO", "")}\nMECHANISMS\n", 1s)
+    reply = write_bytes("stranger", "{each("HELLO", "\u{c}")}\nMECHANISMS\n", 1s)
     expect reply.bytes() == "ERR unknown\n"
     expect reply.is_closed()
   })

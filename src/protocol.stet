@@ -10,6 +10,7 @@ import ./timing { Edge, Event }
 pub type Cycles = Int where 1 <= it <= 1_000
 
 pub type Command =
+  | nothing  // a blank line
   | mechanisms
   | timing(section: Size)
   | clearances(section: Size)
@@ -56,6 +57,8 @@ const forms: List<Text> = [
 
 // Every section in the result is one that the machine has.
 pub fn parse(line: [u8], sections: SectionCount) -> Command {
+  if line.all(byte => byte is ' ' | '\t') { return :nothing }
+
   text = (line.utf8() else fail ParseError.unknown).lower_ascii()
   words = text.words().list()
   match words[..] {
