@@ -862,6 +862,29 @@ test "a stopped section gets no glass until START, whatever is swabbed" {
   })
 }
 
+test "SWAB on a stopped section says so, and works again after START" {
+  with_sections(2, () => {
+    carry_out(["STOP 1"])
+    expect ask("SWAB 1 3") == "ERR stopped section=1"
+    expect ask("SWAB 1 0") == "ERR bad lumps"
+    expect ask("SWAB 1") == "ERR usage SWAB section lumps"
+
+    carry_out(["ADVANCE 5"])
+    expect report_line(1) == "1 stopped lumps=5 bottles=0 slumped=0 cracked=0 diverted=5 forming=0"
+
+    carry_out(["START 1", "SWAB 1 3", "ADVANCE 5"])
+    expect report_line(1) == "1 running lumps=10 bottles=1 slumped=0 cracked=0 diverted=8 forming=1"
+  })
+}
+
+test "a section that was stopped during a swab can't be swabbed, though the others can" {
+  with_sections(2, () => {
+    carry_out(["SWAB 2 5", "STOP 2"])
+    expect ask("SWAB 2 1") == "ERR stopped section=2"
+    carry_out(["SWAB 1 1"])
+  })
+}
+
 test "FORECAST counts the rest of a swab, and leaves it under way" {
   with_sections(2, () => {
     carry_out(["ADVANCE 100", "SWAB 2 20", "ADVANCE 5"])
