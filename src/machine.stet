@@ -122,6 +122,9 @@ pub fn Machine.set_running(edit self, section: Size, is_running: Bool) {
 pub fn Machine.swab(edit self, section: Size, lumps: Skips) {
   require section < @sections.size
 
+  // **A swab that's accepted has started.**
+  claim if succeeds { @sections[section].state == :swabbing(lumps) }
+
   // It replaces any swab that's under way, and never starts a section that's stopped.
   claim @sections[section].state
     == if (old @sections)[section].state == :stopped { :stopped } else { :swabbing(lumps) }

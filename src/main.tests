@@ -885,6 +885,42 @@ test "a section that was stopped during a swab can't be swabbed, though the othe
   })
 }
 
+// `skips` and `is_stopped` are what an engineer would believe of each section, from the replies.
+test "whatever was done before, a SWAB that's OK has started, and only START ends a stop" (
+  actions: Actions,
+) {
+  with_sections(2, () => {
+    var skips = [0, 0], is_stopped = [false, false]
+    for action in actions {
+      shown = all_that_shows()
+      reply = ask(action.request())
+      if action is :swab(at, _) {
+        expect (reply == "ERR stopped section={at}") == is_stopped[at - 1]
+      }
+
+      if reply != "OK 0" {
+        expect all_that_shows() == shown
+        continue
+      }
+
+      match action {
+        :stop(at) | :start(at) => {
+          is_stopped[at - 1] = action is :stop(_)
+          skips[at - 1] = 0
+        }
+        :swab(at, lumps) => skips[at - 1] = lumps
+        :advance(cycles) => for edit left in skips { left = max(left - cycles, 0) }
+        :set(_) => {}
+      }
+
+      for at in 0..2 {
+        expect report_line(at + 1).contains(" swabbing ") == (skips[at] > 0)
+        expect report_line(at + 1).contains(" stopped ") == is_stopped[at]
+      }
+    }
+  })
+}
+
 test "FORECAST counts the rest of a swab, and leaves it under way" {
   with_sections(2, () => {
     carry_out(["ADVANCE 100", "SWAB 2 20", "ADVANCE 5"])
