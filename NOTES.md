@@ -1,10 +1,5 @@
 # Notes
 
-## Open questions
-- Should SWAB restart a section that was stopped? Its ticket says that the section then "takes glass
-  again by itself", but rule 4 says that a stopped one never gets any. I kept rule 4. SWAB on a
-  stopped section answers `OK 0` and does nothing, and STOP during a swab lasts until START.
-
 ## What must always hold
 1. No two mechanisms ever collide: not across the end of the cycle, and not while a change is
    taking effect.
@@ -25,7 +20,8 @@
 10. Every speed from WINDOW's `slowest` to its `fastest` can be set and settles to good bottles in
     every section, and no other speed does both.
 11. FORECAST and WINDOW answer within a second with 12 sections, and the clock keeps time meanwhile.
-12. A section catches no glass while it's being swabbed.
+12. A SWAB that answers `OK 0` has started a swab, and a section catches no glass while it's being
+    swabbed.
 13. A swab changes no setting, and diverts no other section's lumps.
 14. A value is either taken as the plain number that I wrote, or refused with nothing changed.
 

@@ -106,7 +106,7 @@ itself. Its molds cool as any empty molds do, so a long swab may crack the next 
 timing, cooling and speed are checked and taken up as usual meanwhile.
 
 A second SWAB replaces the number still to be skipped, and START ends a swab early. A section that's
-stopped, before a swab or during it, stays stopped until START.
+stopped, before a swab or during it, stays stopped until START, and SWAB is refused meanwhile.
 
 ## The machine
 A shear cuts one lump for each section in every cycle, and the sections take turns at even steps. A
@@ -176,7 +176,7 @@ answers `OK 0` and does nothing.
 | `FORECAST [setting=value ...]` | What each section's glass would come to, with that change or as it's set. Refuses what CHECK would, and changes nothing |
 | `WINDOW [setting=value ...]` | The slowest and fastest good speeds for that timing and cooling. Refuses what CHECK would, and changes nothing |
 | `STOP section`, `START section` | A stopped section finishes the glass that it has, and its lumps are diverted |
-| `SWAB section lumps` | Diverts the section's next 1 to 20 lumps, and then it runs on. A stopped section stays stopped |
+| `SWAB section lumps` | Diverts the section's next 1 to 20 lumps, and then it runs on. It's refused if the section is stopped |
 | `ADVANCE cycles` | Runs 1 to 1,000 cycles at once |
 | `LIMIT` | The fastest speed at which nothing collides, and what would collide beyond it |
 | `REPORT` | Whether each section is `running`, `swabbing` or `stopped`, and what became of its lumps. Those that are `forming` are still in it |
@@ -193,6 +193,7 @@ answers `OK 0` and does nothing.
 | `ERR order section=N A after B` | Nothing would collide, but A has to come before B |
 | `ERR bad WHAT` | A `section`, `setting`, `angle`, `speed`, `cooling` or number of `lumps` or `cycles` isn't valid |
 | `ERR usage FORM` | The command has too many or too few words |
+| `ERR stopped section=N` | SWAB named a stopped section, which stays stopped. An error of usage, section or lumps is named first |
 | `ERR unknown`, `ERR too_long`, `ERR full` | The line isn't a command, it's too long, or the server has no room. The connection is closed |
 
 ## What's proved
@@ -210,7 +211,8 @@ finishes, only that the rule holds when it does.
   reason is a real collision at a speed 0.1 higher, in the lowest section that has one.
 - STOP and START change only whether their own section runs, and end any swab there. SET touches no
   lump, no count and no swab.
-- SWAB changes only how many lumps its own section has left to skip, and no setting. A stopped
+- SWAB is refused exactly when its section is stopped, and then changes nothing. Otherwise it starts
+  a swab, and changes only how many lumps that section has left to skip, and no setting. A stopped
   section stays stopped until START.
 - A change of cooling alone is always accepted, and leaves the angles and the speed as they were. At
   each cut, the section whose turn it is takes up its set cooling, and the others keep theirs.

@@ -4,7 +4,7 @@ import cores
 import shared_state { SharedState }
 import tasks
 import ./forecast
-import ./machine { Machine }
+import ./machine { Machine, Stopped }
 import ./protocol { Command }
 import ./reports
 import ./setup { Refusal }
@@ -19,7 +19,7 @@ pub const machine_changed: tasks.Notify = tasks.Notify.new()
 pub data Canceled {}
 
 // Returns the lines of the answer.
-pub fn run(command: Command) -> List<Text> fails Refusal | Canceled {
+pub fn run(command: Command) -> List<Text> fails Refusal | Stopped | Canceled {
   match command {
     :nothing => []
     :mechanisms => reports.travel_times()
@@ -56,7 +56,7 @@ fn look_ahead(lines: pure fn(Machine) -> List<Text> fails Refusal) -> List<Text>
   cores.compute(() => lines(snapshot)) else fail Canceled {}
 }
 
-fn change(apply: pure fn(edit Machine) fails Refusal) -> List<Text> {
+fn change(apply: pure fn(edit Machine) fails Refusal | Stopped) -> List<Text> {
   shared_state.change(Shared, (machine, tx) => {
     apply(edit machine)
     tx.wake_all(machine_changed)

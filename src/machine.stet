@@ -119,21 +119,25 @@ pub fn Machine.set_running(edit self, section: Size, is_running: Bool) {
   @sections[section].set_running(is_running)
 }
 
+// A stopped section can't be swabbed, or the end of the swab would give it glass.
+pub data Stopped { section: Size }
+
 pub fn Machine.swab(edit self, section: Size, lumps: Skips) {
   require section < @sections.size
 
-  // **A swab that's accepted has started.**
+  // **A swab that's accepted has started.** It replaces any that's under way.
   claim if succeeds { @sections[section].state == :swabbing(lumps) }
 
-  // It replaces any swab that's under way, and never starts a section that's stopped.
-  claim @sections[section].state
-    == if (old @sections)[section].state == :stopped { :stopped } else { :swabbing(lumps) }
+  // It's refused just when the section is stopped, and then leaves no trace.
+  claim fails == ((old @sections)[section].state == :stopped)
+  claim if fails Stopped(reason) { reason.section == section and identical(self, old self) }
 
   // Nothing else changes, in that section or in any other.
   claim @sections[section].has_same_work((old @sections)[section])
   claim every at, other in old @sections { at == section or identical(@sections[at], other) }
   claim @speed == old @speed and @cuts == old @cuts
 
+  if @sections[section].state is :stopped { fail Stopped { section } }
   @sections[section].swab(lumps)
 }
 

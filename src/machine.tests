@@ -48,9 +48,9 @@ test "a swab counts its own section's turns, wherever in the cycle it begins" {
 test "a section that's stopped before a swab or during it stays stopped" {
   var machine = Machine(1)
   is_stopped_first = each(true, false)
-  if is_stopped_first { machine.set_running(0, false) }
-  machine.swab(0, 2)
-  if not is_stopped_first { machine.set_running(0, false) }
+  if not is_stopped_first { machine.swab(0, 2) }
+  machine.set_running(0, false)
+  if is_stopped_first { expect machine.swab(0, 2) fails Stopped { section: 0 } }
   machine.advance(5)
 
   expect machine.sections[0].state == :stopped

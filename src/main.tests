@@ -849,9 +849,10 @@ test "a SWAB that's misused says how, with a bad section first, and swabs nothin
 
 test "a stopped section gets no glass until START, whatever is swabbed" {
   swab = "SWAB 1 {each(2, 20)}"
-  (first, second) = each(("STOP 1", swab), (swab, "STOP 1"))
+  (first, second, reply) = each(("STOP 1", swab, "ERR stopped section=1"), (swab, "STOP 1", "OK 0"))
   with_sections(2, () => {
-    carry_out([first, second])
+    carry_out([first])
+    expect ask(second) == reply
     expect stopped_sections() == [1]
 
     carry_out(["ADVANCE 5"])
@@ -948,9 +949,9 @@ test "a swab ends by the clock too" {
 test "when clients swab, stop and advance at once, the stop holds and the swab is exact" {
   with_sections(2, () => {
     requests = ["SWAB 1 2", "STOP 1", "SWAB 2 3", "ADVANCE 2"]
-    _ = simulate(only: [], () => tasks.map(requests, request => {
-      expect send(request, request) == "OK 0"
-    }))
+    replies = simulate(only: [], () => tasks.map(requests, request => send(request, request)))
+    expect replies[0] is "OK 0" | "ERR stopped section=1"  // The STOP may have come first.
+    expect replies[1..].all(reply => reply == "OK 0")
 
     carry_out(["ADVANCE 10"])
     expect stopped_sections() == [1]

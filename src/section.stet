@@ -221,9 +221,10 @@ pub fn Section.set_running(edit self, is_running: Bool) {
   @state = if is_running { :running } else { :stopped }
 }
 
-// A stopped section stays stopped, or the end of the swab would give it glass.
 pub fn Section.swab(edit self, lumps: Skips) {
-  if @state is not :stopped { @state = :swabbing(lumps) }
+  proved require @state != :stopped
+
+  @state = :swabbing(lumps)
 }
 
 // Unlike a timing, a cooling doesn't go with a lump, so it acts on the glass that's already here.

@@ -2,6 +2,7 @@
 import net
 import server/listener
 import ./commands { Canceled }
+import ./machine { Stopped }
 import ./protocol { ParseError }
 import ./reports
 import ./setup { Refusal, SectionCount }
@@ -27,6 +28,7 @@ pub fn handle_connection(edit connection: listener.Connection, sections: Section
         ParseError(:usage(form)) => "ERR usage {form}\n"
         ParseError(:bad(expected)) => "ERR bad {expected.name}\n"
         Refusal(refusal) => "ERR {reports.refusal(refusal)}\n"
+        Stopped(stopped) => "ERR stopped section={stopped.section + 1}\n"
         Canceled(_) => fail listener.EndReason.aborted
       }
     }

@@ -12,12 +12,14 @@ import server/listener
 const sections = 12
 const clients = 100
 
-// Sends one request on a new connection, and returns the lines after its OK.
-fn ask(port: net.Port, request: Str) -> List<Text> {
+// Sends one request on a new connection, and returns the lines after its OK. `may_get` is an error
+// that's also a right answer.
+fn ask(port: net.Port, request: Str, may_get: Str? = none) -> List<Text> {
   socket = net.connect("127.0.0.1", port)
   var connection = listener.wrap_outgoing(socket.id(), 60s)
   connection.send("{request}\n")
   first = connection.read_line(1_000).utf8_lossy()
+  if may_get is some(error) and first == error { return [] }
   count = first.strip_prefix("OK ")?.to_int() else panic("a request was refused: {first}")
 
   var lines = List<Text>()
@@ -76,19 +78,13 @@ fn check_load(port: net.Port) {
   change = largest_change(port, "SET")
   _ = tasks.map_index(clients, client => {
     section = client % sections + 1
-    for request in [
-      change,
-      "STOP {section}",
-      "ADVANCE 1000",
-      "START {section}",
-      "SWAB {section} 20",
-      "LIMIT",
-      "HEAT",
-      "FORECAST",
-      "WINDOW",
-    ] {
+    for request in [change, "STOP {section}", "ADVANCE 1000", "START {section}"] {
       _ = ask(port, request)
     }
+
+    // Another client may have stopped this section again.
+    _ = ask(port, "SWAB {section} 20", may_get: "ERR stopped section={section}")
+    for request in ["LIMIT", "HEAT", "FORECAST", "WINDOW"] { _ = ask(port, request) }
   })
 
   for line in ask(port, "REPORT") {
