@@ -742,6 +742,26 @@ test "WINDOW says none if no speed suits every section" {
   })
 }
 
+test "glass that settles at 649.9996 °C cracks in every section, however many there are" {
+  sections = each(1..=12)
+  with_sections(sections, () => {
+    carry_out([
+      "SET speed=10.7 all.blank_mold.cooling=300 all.blow_mold.cooling=230",
+      "ADVANCE 1000",
+    ])
+    expect answer("HEAT").count(line => line.contains(" last=cracked ")) == sections
+
+    settled =
+      "settles=cracked parison_c=918 bottle_c=650 bottles=0 slumped=0 cracked=100 diverted=0"
+    expect answer("FORECAST") == List.filled_by(sections, at => "{at + 1} {settled}")
+    expect answer("WINDOW") == [
+      "slowest=10.8 fastest=13.3",
+      "below: cracked section=1 blow_mold",
+      "beyond: collision section=1 at=252.0 arm.advance blow_mold",
+    ]
+  })
+}
+
 test "a window may have just the slowest speed that there is" {
   angles = [
     "funnel.on=2 funnel.off=4 baffle.on=6 plunger.on=8 plunger.off=11 baffle.off=13",
