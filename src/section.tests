@@ -150,5 +150,5 @@ test "a section's heat doesn't depend on how many others there are" (
   alone = temperatures(turns, 1)
   among_others = temperatures(turns, cuts)
   expect alone.size == among_others.size
-  for at, celsius in alone { expect (celsius - among_others[at]).abs() < 0.01 }
+  for at, celsius in alone { expect (celsius - among_others[at]).abs() < 1e-6 }
 }

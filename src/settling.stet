@@ -28,6 +28,16 @@ pub fn settled_glass(setup: Setup, section: Size) -> Glass {
   routine.form(molds).glass
 }
 
+// **A section's heat is its own.** What it settles to doesn't depend on its number, on how many
+// others there are, or on how they're set.
+pub proof fn sections_settle_alike(one: Setup, at: Size, other: Setup, other_at: Size) {
+  require at < one.timings.size, other_at < other.timings.size
+  require one.speed == other.speed
+  require one.timings[at] == other.timings[other_at], one.coolings[at] == other.coolings[other_at]
+
+  claim identical(settled_glass(one, at), settled_glass(other, other_at))
+}
+
 // The temperature that a cycle brings a mold back to. Heat flows in proportion to differences, so
 // `after_cycle` is a straight line, which any two points give. Its slope is below 1, since a mold
 // always has some cooling.
