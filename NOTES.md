@@ -11,7 +11,8 @@
    and none is left forming.
 6. Glass that's left too hot is reported as slumped, and glass that's chilled too far as cracked,
    under the section that formed it. The same timing, cooling, speeds and stops give a section the
-   same heat, however many others there are.
+   same heat, to within a millionth of a degree, whatever its number and however many others there
+   are.
 7. The machine reaches the speed that's set, and the clock turns it at the speed that it shows.
 8. A new cooling starts at its section's own next turn, even if that lump is diverted. It never
    diverts a lump or delays a speed.

@@ -148,6 +148,10 @@ It has to leave the blank mold at 880 to 1,010 °C and the blow mold at 650 to 7
 slumps, and colder glass cracks. The glass warms the molds, so a section that has been stopped for
 long cracks its first bottles.
 
+Sections with the same timing, cooling and speed settle to the same temperatures, to within a
+millionth of a degree, whatever their number and the size of the machine. HEAT's figures for their
+molds still differ, since it shows each section at a different point of its own cycle.
+
 **Cooling.** Each mold's cooling scales the rate at which it loses heat to the air, with or without
 glass in it, and starts at 100%. A new cooling starts at the section's own next turn, even if that
 lump is diverted, and acts on glass that's already in the section. It never diverts a lump or delays
@@ -244,6 +248,8 @@ finishes, only that the rule holds when it does.
 to, which these rules take as given.
 - FORECAST refuses just the changes that SET would, and names a real fault. What it says a section
   settles to depends only on what would be set.
+- What FORECAST and WINDOW take a section to settle to depends only on its own timing and cooling,
+  and the speed, and not on its number or on the other sections.
 - Every speed from WINDOW's `slowest` to its `fastest` is good, and no slower one is. It only says
   `none` if no speed is good. That none is good at 0.2 or more above `fastest` is only tested.
 - Its `below:` and `beyond:` reasons are real at speeds 0.1 outside the window, and name the lowest
@@ -257,7 +263,9 @@ to, which these rules take as given.
 - That a swab does what a well-timed STOP and START would, to the counts, the heat and the speed,
   and that the other sections divert no more lumps than without it, among random live changes.
 - How the heat flows. HEAT's figures are compared with a separate model at steady speeds and
-  several coolings, and a section's heat is checked not to depend on the number of sections.
+  several coolings.
+- That a running section's heat doesn't depend on its number or on how many others there are. With
+  random timings and coolings, and 1 to 12 sections, they agree to a millionth of a degree.
 - That the machine settles to the temperatures that FORECAST and WINDOW go by. With random timings
   and coolings, and 1 to 12 sections, a long run agrees to a millionth of a degree.
 - That FORECAST's counts come true after random commands, and that it and WINDOW change nothing.

@@ -41,6 +41,12 @@ pub fn time_for(distance: Int, speed: Speed) -> Duration {
   (distance * 1_000 / ticks_per_ms(speed)) * 1us
 }
 
+// The same without rounding to a microsecond. Heat goes by this, or the more cuts there were in a
+// cycle, the more time it would lose.
+pub fn seconds_for(distance: Int, speed: Speed) -> F64 {
+  F64(distance) / F64(1_000 * ticks_per_ms(speed))
+}
+
 fn ticks_per_ms(speed: Speed) -> Int { 6 * speed.units }
 
 // The positions from `start` up to `end`, which isn't included. They may run on into later cycles.

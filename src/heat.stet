@@ -58,8 +58,8 @@ pub data Molds {
 }
 
 // Cools a mold that no glass is pressed or blown against.
-pub fn Molds.cool_idle(edit self, mold: Mold, time: Duration) {
-  share = share_lost(cooling_rate(@cooling.percent(mold)), time)
+pub fn Molds.cool_idle(edit self, mold: Mold, seconds: F64) {
+  share = share_lost(cooling_rate(@cooling.percent(mold)), seconds)
   edit celsius = if mold is :blank_mold { @blank_celsius } else { @blow_celsius }
   celsius -= (celsius - air_celsius) * share
 }
@@ -78,10 +78,10 @@ pub data Glass {
 }
 
 // This also covers what the air draws from the mold that the glass touches, but not from the other.
-pub fn Glass.cool(edit self, contact: Contact, time: Duration, edit molds: Molds) {
+pub fn Glass.cool(edit self, contact: Contact, seconds: F64, edit molds: Molds) {
   match contact {
     :air => {
-      drop = (@celsius - air_celsius) * share_lost(glass_to_air / glass_capacity, time)
+      drop = (@celsius - air_celsius) * share_lost(glass_to_air / glass_capacity, seconds)
       @celsius -= drop
       @air_joules += drop * glass_capacity
     }
@@ -91,7 +91,7 @@ pub fn Glass.cool(edit self, contact: Contact, time: Duration, edit molds: Molds
         edit molds.blank_celsius,
         glass_to_blank_mold,
         molds.cooling.blank_mold,
-        time,
+        seconds,
       )
       @parison_celsius = @celsius
     }
@@ -100,7 +100,7 @@ pub fn Glass.cool(edit self, contact: Contact, time: Duration, edit molds: Molds
       edit molds.blow_celsius,
       glass_to_blow_mold,
       molds.cooling.blow_mold,
-      time,
+      seconds,
     )
   }
 }
@@ -113,7 +113,7 @@ fn exchange(
   edit mold_celsius: F64,
   conductance: F64,
   cooling: Percent,
-  time: Duration,
+  seconds: F64,
 ) -> F64 {
   glass_rate = conductance / glass_capacity
   air_rate = cooling_rate(cooling)
@@ -131,8 +131,8 @@ fn exchange(
   fast = (glass_rate * (glass_celsius - mold_celsius) - slow_rate * excess) / spread
   slow = excess - fast
 
-  fast_drop = fast * share_lost(fast_rate, time)
-  slow_drop = slow * share_lost(slow_rate, time)
+  fast_drop = fast * share_lost(fast_rate, seconds)
+  slow_drop = slow * share_lost(slow_rate, seconds)
   glass_celsius -= fast_drop + slow_drop
 
   // In each part, the mold is as much cooler than the glass as it takes to draw heat at that rate.
@@ -142,8 +142,8 @@ fn exchange(
 }
 
 // How much of a difference in temperature is gone after some time.
-fn share_lost(rate_per_second: F64, time: Duration) -> F64 {
-  1.0 - (-rate_per_second * time.float_seconds()).exp()
+fn share_lost(rate_per_second: F64, seconds: F64) -> F64 {
+  1.0 - (-rate_per_second * seconds).exp()
 }
 
 // What glass that has left the blow mold has become. The first harm done to it is the one that

@@ -1,4 +1,5 @@
 fn is_near(a: F64, b: F64) -> Bool { (a - b).abs() < 0.001 }
+fn seconds_in(ms: Int) -> F64 { F64(ms) / 1_000.0 }
 
 fn outcome_at(parison_celsius: F64, celsius: F64) -> Outcome {
   Glass { parison_celsius, celsius }.outcome()
@@ -26,24 +27,24 @@ test "a harm names the first mold that the glass left too hot or too cold" {
 
 test "glass that's left in a mold cools with it, until both are as cold as the air" {
   var glass = Glass {}, molds = Molds {}
-  glass.cool(:blank_mold, 2m, edit molds)
+  glass.cool(:blank_mold, 120.0, edit molds)
   expect 30.0 < molds.blank_celsius < glass.celsius < molds.blank_celsius + 10.0
 
-  glass.cool(:blank_mold, 2h, edit molds)
+  glass.cool(:blank_mold, 7_200.0, edit molds)
   expect is_near(glass.celsius, 30.0) and is_near(molds.blank_celsius, 30.0)
   expect molds.blow_celsius == 450.0
 }
 
 test "an idle mold cools to the air" {
   var molds = Molds {}
-  molds.cool_idle(:blow_mold, 2h)
+  molds.cool_idle(:blow_mold, 7_200.0)
   expect is_near(molds.blow_celsius, 30.0) and molds.blank_celsius == 450.0
 }
 
 test "an idle mold with twice the cooling cools in half the time" (ms: u16) {
   var molds = Molds { cooling: Cooling { blow_mold: 200 } }
-  molds.cool_idle(:blank_mold, Duration.from_ms(ms) * 2)
-  molds.cool_idle(:blow_mold, Duration.from_ms(ms))
+  molds.cool_idle(:blank_mold, seconds_in(ms) * 2.0)
+  molds.cool_idle(:blow_mold, seconds_in(ms))
   expect is_near(molds.blank_celsius, molds.blow_celsius)
 }
 
@@ -53,10 +54,13 @@ test "all the heat that the glass loses is drawn by something" (
 ) {
   var glass = Glass {}, molds = Molds { cooling }, blank_to_air = 0.0, blow_to_air = 0.0
   for (contact, ms) in steps {
-    time = Duration.from_ms(ms)
-    if contact is :blank_mold { blank_to_air += joules_to_air(glass, molds, contact, time) }
-    if contact is :blow_mold { blow_to_air += joules_to_air(glass, molds, contact, time) }
-    glass.cool(contact, time, edit molds)
+    seconds = seconds_in(ms)
+    if contact is :blank_mold {
+      blank_to_air += joules_to_air(glass, molds, contact, seconds)
+    }
+
+    if contact is :blow_mold { blow_to_air += joules_to_air(glass, molds, contact, seconds) }
+    glass.cool(contact, seconds, edit molds)
   }
 
   drawn = glass.air_joules + glass.blank_joules + glass.blow_joules
@@ -66,7 +70,7 @@ test "all the heat that the glass loses is drawn by something" (
 }
 
 // What a mold passes on to the air during a contact, added up by Simpson's rule.
-fn joules_to_air(take glass: Glass, take molds: Molds, contact: Contact, time: Duration) -> F64 {
+fn joules_to_air(take glass: Glass, take molds: Molds, contact: Contact, seconds: F64) -> F64 {
   slices = 1_000
   percent = if contact is :blank_mold { molds.cooling.blank_mold } else { molds.cooling.blow_mold }
   watts_a_degree = 10.5 * F64(percent.units) / 1_000.0
@@ -74,8 +78,8 @@ fn joules_to_air(take glass: Glass, take molds: Molds, contact: Contact, time: D
   for at in 0..=slices {
     weight = if at == 0 or at == slices { 1.0 } else if at % 2 == 1 { 4.0 } else { 2.0 }
     celsius = if contact is :blank_mold { molds.blank_celsius } else { molds.blow_celsius }
-    joules += watts_a_degree * (celsius - 30.0) * weight / 3.0 * (time / slices).float_seconds()
-    glass.cool(contact, time / slices, edit molds)
+    joules += watts_a_degree * (celsius - 30.0) * weight / 3.0 * seconds / F64(slices)
+    glass.cool(contact, seconds / F64(slices), edit molds)
   }
 
   joules
@@ -89,8 +93,8 @@ test "a contact draws the same heat however it's cut up" (
 ) {
   var whole = Glass {}, whole_molds = Molds { cooling }
   var split = Glass {}, split_molds = Molds { cooling }
-  whole.cool(contact, Duration.from_ms(Int(a) + b), edit whole_molds)
-  for ms in [a, b] { split.cool(contact, Duration.from_ms(ms), edit split_molds) }
+  whole.cool(contact, seconds_in(Int(a) + b), edit whole_molds)
+  for ms in [a, b] { split.cool(contact, seconds_in(ms), edit split_molds) }
 
   expect is_near(whole.celsius, split.celsius)
   expect is_near(whole_molds.blank_celsius, split_molds.blank_celsius)

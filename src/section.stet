@@ -297,25 +297,25 @@ fn Section.draw_heat(edit self, from: Position, to: Position, speed: Speed) {
       match stage.contact {
         :air => {}
         :blank_mold => {
-          @molds.cool_idle(:blank_mold, time_between(blank_at, start, speed))
+          @molds.cool_idle(:blank_mold, seconds_between(blank_at, start, speed))
           blank_at = end
         }
         :blow_mold => {
-          @molds.cool_idle(:blow_mold, time_between(blow_at, start, speed))
+          @molds.cool_idle(:blow_mold, seconds_between(blow_at, start, speed))
           blow_at = end
         }
       }
 
-      lump.glass.cool(stage.contact, time_between(start, end, speed), edit @molds)
+      lump.glass.cool(stage.contact, seconds_between(start, end, speed), edit @molds)
     }
   }
 
-  @molds.cool_idle(:blank_mold, time_between(blank_at, to, speed))
-  @molds.cool_idle(:blow_mold, time_between(blow_at, to, speed))
+  @molds.cool_idle(:blank_mold, seconds_between(blank_at, to, speed))
+  @molds.cool_idle(:blow_mold, seconds_between(blow_at, to, speed))
 }
 
-fn time_between(from: Position, to: Position, speed: Speed) -> Duration {
-  cycle.time_for(Int(to - from), speed)
+fn seconds_between(from: Position, to: Position, speed: Speed) -> F64 {
+  cycle.seconds_for(Int(to - from), speed)
 }
 
 // Counts the lumps whose passes are over.

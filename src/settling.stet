@@ -2,18 +2,18 @@
 //
 // A mold can take hundreds of cycles to settle, so this doesn't run them. It solves for the
 // temperatures that a cycle leaves as it found them.
-import ./cycle { Position, Speed, ticks_per_cycle }
+import ./cycle { Speed, seconds_for, ticks_per_cycle }
 import ./heat { Contact, Glass, Molds }
-import ./machine { position_of }
 import ./pass { Pass }
-import ./setup { SectionCount, Setup }
+import ./setup { Setup }
+import ./timing { Timing }
 
-// What happens in each cycle: how long one lump spends in each stage, and how long each mold then
-// stands empty until the next.
-data Routine { stages: List<(Contact, Duration)>, blank_idle: Duration, blow_idle: Duration }
+// What happens in each cycle: the seconds that one lump spends in each stage, and that each mold
+// then stands empty until the next.
+data Routine { stages: List<(Contact, F64)>, blank_idle: F64, blow_idle: F64 }
 
 pub fn settled_glass(setup: Setup, section: Size) -> Glass {
-  routine = routine_of(setup, section)
+  routine = routine_of(setup.timings[section], setup.speed)
 
   // The blow mold has no effect on the blank mold, so that one is settled first.
   var molds = Molds { cooling: setup.coolings[section] }
@@ -52,37 +52,18 @@ data Formed { glass: Glass, molds: Molds }
 
 fn Routine.form(self, take molds: Molds) -> Formed {
   var glass = Glass {}
-  for (contact, time) in @stages { glass.cool(contact, time, edit molds) }
+  for (contact, seconds) in @stages { glass.cool(contact, seconds, edit molds) }
   molds.cool_idle(:blank_mold, @blank_idle)
   molds.cool_idle(:blow_mold, @blow_idle)
   Formed { glass, molds }
 }
 
-fn routine_of(setup: Setup, section: Size) -> Routine {
-  sections = setup.timings.size
-  speed = setup.speed
-  caught_at = position_of(section + 1, sections)
-  stages = Pass { caught_at, timing: setup.timings[section], top_speed: speed }.stages()
+fn routine_of(timing: Timing, speed: Speed) -> Routine {
+  stages = Pass { caught_at: 0, timing, top_speed: speed }.stages()
   [_, in_blank, _, in_blow] = stages
   Routine {
-    stages: stages.map(
-      stage => (stage.contact, time_taken(stage.start, stage.end, speed, sections))
-    ),
-    blank_idle: time_taken(in_blank.end, in_blank.start + ticks_per_cycle, speed, sections),
-    blow_idle: time_taken(in_blow.end, in_blow.start + ticks_per_cycle, speed, sections),
+    stages: stages.map(stage => (stage.contact, seconds_for(Int(stage.end - stage.start), speed))),
+    blank_idle: seconds_for(Int(in_blank.start + ticks_per_cycle - in_blank.end), speed),
+    blow_idle: seconds_for(Int(in_blow.start + ticks_per_cycle - in_blow.end), speed),
   }
-}
-
-// The machine goes from cut to cut, and rounds each part of the way down to a microsecond. This
-// does the same, or glass that's within a hair of a limit could be judged the other way.
-fn time_taken(start: Position, end: Position, speed: Speed, sections: SectionCount) -> Duration {
-  var time = 0s, from = start, cut = Int(start * sections / ticks_per_cycle)
-  while from < end {
-    cut += 1
-    to = min(position_of(cut, sections), end)
-    time += cycle.time_for(Int(to - from), speed)
-    from = to
-  }
-
-  time
 }

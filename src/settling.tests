@@ -2,7 +2,7 @@ import random
 import ./live_changes { random_setup }
 import ./machine { Machine }
 import ./section { Section }
-import ./setup { Edit }
+import ./setup { Edit, SectionCount }
 
 fn settled_machine(sections: SectionCount, edits: [Edit]) -> Machine {
   var machine = Machine(sections)
