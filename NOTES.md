@@ -21,6 +21,7 @@
 10. Every speed from WINDOW's `slowest` to its `fastest` can be set and settles to good bottles in
     every section, and no other speed does both.
 11. FORECAST and WINDOW answer within a second with 12 sections, and the clock keeps time meanwhile.
+    That second doesn't count time spent waiting behind other clients' ADVANCEs.
 12. A SWAB that answers `OK 0` has started a swab, and a section catches no glass while it's being
     swabbed.
 13. A swab changes no setting, and diverts no other section's lumps.

@@ -168,6 +168,9 @@ more than the fastest. That's SET's refusal if there is one, or else the lowest 
 spoil its glass, the first harm, and the mold that the glass leaves too hot or too cold. If no speed
 is good, the answer is `none`. A speed among the settings only matters to whether they're refused.
 
+FORECAST and WINDOW each answer within a second, even with 12 sections. That second doesn't count
+time spent waiting behind other clients' ADVANCEs, which are run one at a time.
+
 ## The protocol
 A request is one line of words, in any case, of up to 8,192 bytes. The reply is `OK n` and then n
 lines, or one `ERR` line. Sections count from 1. A line that's empty, or has only spaces and tabs,
@@ -271,7 +274,8 @@ to, which these rules take as given.
 - That FORECAST's counts come true after random commands, and that it and WINDOW change nothing.
 - That no speed further above WINDOW's `fastest` is good. With random timings and coolings, every
   speed is tried, and each step up leaves the glass hotter.
-- That both answer within a second with 12 sections, and the clock keeps time meanwhile.
+- That both answer within a second with 12 sections, not counting time behind other clients'
+  ADVANCEs, and that the clock keeps time meanwhile.
 - That the machine keeps time with the clock, through changes of speed and ADVANCE.
 - Reading requests, calling the right part of the machine for each, and wording replies. The
   sessions above are run as tests, and so is the table of starting angles.
