@@ -51,7 +51,6 @@
 - A lump that a change of timing would have diverted anyway still counts as one of a swab's.
 - FORECAST lets a swab run its course, and counts the lumps that it has left to skip as diverted.
 - SWAB's `lumps` is written in digits alone, like ADVANCE's `cycles`, so `3.0` is refused.
-- A line with no word, but with other white space than spaces and tabs, such as a form feed, isn't
-  blank. It gets `ERR unknown`.
-- The connection is closed after 30 minutes without a line, even a blank one, or if a line takes over
-  30 seconds to arrive.
+- A line that has only a form feed, or other white space than spaces and tabs, gets `ERR unknown`.
+- The connection is closed after 30 minutes of silence, or if a line takes over 30 seconds to
+  arrive. A blank line breaks the silence.
