@@ -110,7 +110,8 @@ stopped, before a swab or during it, stays stopped until START, and SWAB is refu
 
 ## The machine
 A shear cuts one lump for each section in every cycle, and the sections take turns at even steps. A
-section's angles count from its own turn, so all of them can use the same numbers.
+section's angles count from its own turn, so all of them can use the same numbers. The travel times,
+clearances and figures for heat are plausible, but aren't any real machine's.
 
 Each mechanism advances at its `on` angle and retracts at its `off` angle. A stroke takes a fixed
 time, so it covers more degrees as the speed goes up. They start with these angles, at 10 cycles a
