@@ -8,18 +8,10 @@ import ./thermometer { Contacts, Shift }
 
 with scenarios
 
-// Here the machine only moves on ADVANCE, so that a test knows just where it is.
-fn with_server(scenario: fn()) {
-  scenarios.run(main, settings: ["--listen", "127.0.0.1:8090", "--manual"], scenario)
-}
-
-fn with_sections(sections: Int, scenario: fn()) {
-  settings: List<Text> = ["--listen", "127.0.0.1:8090", "--manual", "--sections", "{sections}"]
-  scenarios.run(main, settings: settings, scenario)
-}
-
-fn with_live_server(scenario: fn()) {
-  scenarios.run(main, settings: ["--listen", "127.0.0.1:8090", "--sections", "2"], scenario)
+// Starts a fresh server with these flags. With --manual the machine only moves on ADVANCE, so a
+// test knows just where it is.
+fn with_server(flags: Str, scene: fn()) {
+  scenarios.run(main, settings: "--listen 127.0.0.1:8090 {flags}".words().list(), scene)
 }
 
 // Sends a request on the named connection, which stays open, and returns the reply.
@@ -28,6 +20,18 @@ fn send(connection: Str, request: Str) -> Text {
 }
 
 fn ask(request: Str) -> Text { send("engineer", request) }
+
+// The lines of a reply that's OK.
+fn answer(request: Str) -> List<Text> {
+  lines = ask(request).lines().map(line => copy line)
+  expect lines[0] == "OK {lines.size - 1}"
+  copy lines[1..]
+}
+
+// Sends each request in turn, and expects it to be accepted.
+fn carry_out(requests: [Str]) {
+  for request in requests { expect ask(request) == "OK 0" }
+}
 
 const readme: Str = embed "../README.md"
 
@@ -42,7 +46,7 @@ test "each session in README.md gets the replies that it shows" {
   requests = shown.filter_map(line => copy try line.strip_prefix("> "))
   expect not requests.is_empty()
 
-  with_sections(2, () => {
+  with_server("--manual --sections 2", () => {
     expect requests.map(request => "> {request}\n{ask(request)}").join("\n") == shown.join("\n")
   })
 }
@@ -53,17 +57,16 @@ test "each section starts with the angles in README.md's table" {
     "{name.trim().trim_chars("`")} on={on.trim()}.0 off={off.trim()}.0"
   })
 
-  with_server(() => {
+  with_server("--manual", () => {
     expect ask("TIMING {each(1, 6)}") == "OK 8\n{rows.join("\n")}"
   })
 }
 
 test "MECHANISMS lists how long each stroke takes" {
-  with_server(() => {
-    lines = ask("MECHANISMS").lines().map(line => copy line)
-    expect lines.size == 9
-    expect lines[0] == "OK 8"
-    expect lines[5] == "arm advance_ms=650 retract_ms=500"
+  with_server("--manual", () => {
+    lines = answer("MECHANISMS")
+    expect lines.size == 8
+    expect lines[4] == "arm advance_ms=650 retract_ms=500"
   })
 }
 
@@ -71,18 +74,18 @@ test "MECHANISMS lists how long each stroke takes" {
 fn arm_of(section: Int) -> Text { ask("TIMING {section}").lines()[5] }
 
 test "SET changes the sections that it names, and CHECK changes nothing" {
-  with_server(() => {
-    expect ask("CHECK all.arm.on=205") == "OK 0"
+  with_server("--manual", () => {
+    carry_out(["CHECK all.arm.on=205"])
     expect arm_of(1) == "arm on=200.0 off=274.0"
 
-    expect ask("SET all.arm.on=205 2.arm.off=275.5") == "OK 0"
+    carry_out(["SET all.arm.on=205 2.arm.off=275.5"])
     expect arm_of(1) == "arm on=205.0 off=274.0"
     expect arm_of(2) == "arm on=205.0 off=275.5"
   })
 }
 
 test "a change that's refused says why, and none of it is made" {
-  with_server(() => {
+  with_server("--manual", () => {
     start = "{each("SET", "CHECK")} 1.arm.on=205"
     expect ask("{start} 4.arm.on=190") == "ERR collision section=4 at=190.0 arm blank_mold"
     expect ask("{start} speed=12.1") == "ERR collision section=1 at=252.0 arm.advance blow_mold"
@@ -94,36 +97,36 @@ test "a change that's refused says why, and none of it is made" {
 }
 
 test "a collision that wraps around the cycle is refused" {
-  with_server(() => {
+  with_server("--manual", () => {
     expect ask("SET 5.blow_head.on=10 5.arm.off=335")
       == "ERR collision section=5 at=0.0 arm blank_mold"
-    expect ask("SET 5.blow_head.on=10 5.arm.off=330") == "OK 0"
+    carry_out(["SET 5.blow_head.on=10 5.arm.off=330"])
   })
 }
 
 test "LIMIT gives a speed that can be set, and why the next one can't" {
-  with_server(() => {
+  with_server("--manual", () => {
     expect ask("LIMIT")
       == "OK 2\nfastest=13.3\nbeyond: collision section=1 at=252.0 arm.advance blow_mold"
 
-    expect ask("SET 4.arm.on=196") == "OK 0"
+    carry_out(["SET 4.arm.on=196"])
     reason = "collision section=4 at=196.0 arm blank_mold"
     expect ask("LIMIT") == "OK 2\nfastest=12.0\nbeyond: {reason}"
     expect ask("SET speed=12.1") == "ERR {reason}"
-    expect ask("SET speed=12") == "OK 0"
+    carry_out(["SET speed=12"])
   })
 }
 
 test "CLEARANCES lists each margin, with the tightest first" {
-  with_server(() => {
-    expect ask("SET 2.blow_head.on=10 2.arm.off=327") == "OK 0"
+  with_server("--manual", () => {
+    carry_out(["SET 2.blow_head.on=10 2.arm.off=327"])
     expect ask("CLEARANCES 2").starts_with("OK 25\narm blank_mold margin_ms=50\n")
     expect ask("CLEARANCES 1").contains("\narm blank_mold margin_ms=116\n")
   })
 }
 
 test "of two changes at once that are only safe apart, exactly one is made" {
-  with_server(() => {
+  with_server("--manual", () => {
     changes = ["SET speed=13", "SET 1.arm.on=210"]
     replies = simulate(only: [], () => tasks.map(changes, change => send(change, change)))
     expect replies.sorted() == ["ERR collision section=1 at=252.0 arm.advance blow_mold", "OK 0"]
@@ -135,12 +138,12 @@ test "of two changes at once that are only safe apart, exactly one is made" {
 fn report_line(number: Int) -> Text { ask("REPORT").lines()[number] }
 
 test "STOP keeps glass from a section until START, and REPORT accounts for every lump" {
-  with_server(() => {
-    for request in ["ADVANCE 10", "STOP 2", "STOP 2", "ADVANCE 3"] { expect ask(request) == "OK 0" }
+  with_server("--manual", () => {
+    carry_out(["ADVANCE 10", "STOP 2", "STOP 2", "ADVANCE 3"])
     expect report_line(2)
       == "2 stopped lumps=13 bottles=10 slumped=0 cracked=0 diverted=3 forming=0"
 
-    for request in ["START 2", "ADVANCE 1"] { expect ask(request) == "OK 0" }
+    carry_out(["START 2", "ADVANCE 1"])
     expect report_line(2)
       == "2 running lumps=14 bottles=10 slumped=0 cracked=0 diverted=3 forming=1"
 
@@ -152,15 +155,13 @@ test "STOP keeps glass from a section until START, and REPORT accounts for every
 test "after a slowdown, a lump's strokes still have the room that they had at the higher speed" {
   // The arm is home at 365° at 10 cycles a minute, and at 350° at 5.
   (first_speed, diverted) = each((10, 1), (5, 0))
-  with_sections(2, () => {
-    for request in [
+  with_server("--manual --sections 2", () => {
+    carry_out([
       "SET speed={first_speed} 2.arm.off=335 2.blow_head.on=10 2.blank_mold.on=5",
       "ADVANCE 1",
       "SET speed=5 2.blank_mold.on=0",
       "ADVANCE 3",
-    ] {
-      expect ask(request) == "OK 0"
-    }
+    ])
 
     expect report_line(2).contains(" diverted={diverted} ")
   })
@@ -174,28 +175,26 @@ fn stopped_sections() -> List<Int> {
 test "STOP and START act on just the section that they name" {
   first = each(1..=3)
   second = first + each(1..=3)
-  with_server(() => {
-    for section in [first, second] { expect ask("STOP {section}") == "OK 0" }
+  with_server("--manual", () => {
+    for section in [first, second] { carry_out(["STOP {section}"]) }
     expect stopped_sections() == [first, second]
 
-    expect ask("START {first}") == "OK 0"
+    carry_out(["START {first}"])
     expect stopped_sections() == [second]
   })
 }
 
 test "REPORT and HEAT show which sections slump or crack their bottles" {
-  with_server(() => {
+  with_server("--manual", () => {
     expect ask("HEAT").lines()[1] == "1 blank_mold_c=450 blow_mold_c=450"
 
     // Section 2 blows late, and section 3 keeps its glass too long in both molds.
-    for request in [
+    carry_out([
       "SET 2.blow_head.on=20",
       "SET 3.plunger.on=70 3.blank_mold.off=196 3.arm.on=211",
       "SET 3.blow_mold.off=145 3.takeout.on=160 3.takeout.off=184",
       "ADVANCE 5",
-    ] {
-      expect ask(request) == "OK 0"
-    }
+    ])
 
     expect report_line(1) == "1 running lumps=5 bottles=4 slumped=0 cracked=0 diverted=0 forming=1"
     expect report_line(2) == "2 running lumps=5 bottles=0 slumped=4 cracked=0 diverted=0 forming=1"
@@ -224,27 +223,25 @@ fn expect_readings(line: Str, shift: Shift) {
 test "HEAT's temperatures and kilojoules agree with a separate model" {
   sections = each(1, 2, 7, 12)
   speed = each(1, 6, 10, 12)
-  with_sections(sections, () => {
-    for request in ["SET speed={speed}", "ADVANCE 20"] { expect ask(request) == "OK 0" }
+  with_server("--manual --sections {sections}", () => {
+    carry_out(["SET speed={speed}", "ADVANCE 20"])
 
     expect_readings(ask("HEAT").lines()[1], Shift { sections, speed, cycles: 20 })
   })
 }
 
 test "glass that leaves the blow mold just warm enough isn't cracked, however many sections run" {
-  with_sections(each(1, 2, 12), () => {
-    for request in ["SET speed=8 all.blow_head.on=303", "ADVANCE 300"] {
-      expect ask(request) == "OK 0"
-    }
+  with_server("--manual --sections {each(1, 2, 12)}", () => {
+    carry_out(["SET speed=8 all.blow_head.on=303", "ADVANCE 300"])
 
     expect ask("HEAT").lines()[1].contains(" last=bottle parison_c=913 bottle_c=650 ")
   })
 }
 
 test "each line of HEAT follows its own section's timing" {
-  with_sections(12, () => {
+  with_server("--manual --sections 12", () => {
     change = "SET 3.plunger.on=90 3.blank_mold.off=182 3.blow_head.on=10 3.blow_mold.off=80"
-    for request in [change, "ADVANCE 20"] { expect ask(request) == "OK 0" }
+    carry_out([change, "ADVANCE 20"])
 
     heat = ask("HEAT")
     contacts = Contacts { pressed: 90, released: 182, blown: 360 + 10, formed: 360 + 80 }
@@ -255,38 +252,38 @@ test "each line of HEAT follows its own section's timing" {
 }
 
 test "a stopped section's timing is still checked, so it can always be started" {
-  with_server(() => {
-    expect ask("STOP 3") == "OK 0"
+  with_server("--manual", () => {
+    carry_out(["STOP 3"])
     expect ask("SET 3.arm.on=190") == "ERR collision section=3 at=190.0 arm blank_mold"
   })
 }
 
 test "STATUS shows the speed that's set, and the one that the machine has reached" {
-  with_server(() => {
-    expect ask("SET speed=11") == "OK 0"
+  with_server("--manual", () => {
+    carry_out(["SET speed=11"])
     expect ask("STATUS") == "OK 1\nspeed=10.0 set_speed=11.0 sections=6 cycles=0 lumps=0"
-    expect ask("ADVANCE 2") == "OK 0"
+    carry_out(["ADVANCE 2"])
     expect ask("STATUS") == "OK 1\nspeed=11.0 set_speed=11.0 sections=6 cycles=2 lumps=12"
   })
 }
 
 test "the machine runs by the clock, at the speed that's set" {
-  with_live_server(() => {
+  with_server("--sections 2", () => {
     wait(61s)
     expect ask("STATUS") == "OK 1\nspeed=10.0 set_speed=10.0 sections=2 cycles=10 lumps=20"
 
     // The next cut is still at 63 s, and then there's one every 6 s.
-    expect ask("SET speed=5") == "OK 0"
+    carry_out(["SET speed=5"])
     wait(64s)
     expect ask("STATUS") == "OK 1\nspeed=5.0 set_speed=5.0 sections=2 cycles=15 lumps=31"
   })
 }
 
 test "the clock takes up a speed that was reached during an ADVANCE" {
-  with_live_server(() => {
-    expect ask("SET speed=1") == "OK 0"
+  with_server("--sections 2", () => {
+    carry_out(["SET speed=1"])
     wait(3s)
-    for request in ["SET speed=12", "ADVANCE 1"] { expect ask(request) == "OK 0" }
+    carry_out(["SET speed=12", "ADVANCE 1"])
     expect ask("STATUS") == "OK 1\nspeed=12.0 set_speed=12.0 sections=2 cycles=1 lumps=3"
 
     // There's now a cut every 2.5 s, and not every 30 s.
@@ -297,22 +294,22 @@ test "the clock takes up a speed that was reached during an ADVANCE" {
 
 test "it keeps time when a cut doesn't take a whole number of milliseconds" {
   sections = each(7, 11)
-  scenarios.run(main, settings: ["--listen", "127.0.0.1:8090", "--sections", "{sections}"], () => {
+  with_server("--sections {sections}", () => {
     wait(10m + 200ms)
     expect ask("STATUS").ends_with(" cycles=100 lumps={100 * sections}")
   })
 }
 
 test "with --manual, time doesn't move the machine" {
-  with_server(() => {
+  with_server("--manual", () => {
     wait(1m)
     expect ask("STATUS").ends_with(" lumps=0")
   })
 }
 
 test "clients that act at once on a live machine lose none of each other's work" {
-  with_live_server(() => {
-    expect ask("STOP 1") == "OK 0"
+  with_server("--sections 2", () => {
+    carry_out(["STOP 1"])
     wait(2500ms)  // The clock's first cut comes among these requests.
     requests = [
       "ADVANCE 3\nADVANCE 1",
@@ -332,14 +329,14 @@ test "clients that act at once on a live machine lose none of each other's work"
 }
 
 test "a command may be in any case, and one that's misused keeps the connection" {
-  with_server(() => {
+  with_server("--manual", () => {
     expect ask("MECHANISMS please") == "ERR usage MECHANISMS"
     expect ask("  Mechanisms \r").starts_with("OK 8\n")
   })
 }
 
 test "a line that isn't a command closes the connection, and the lines after it aren't run" {
-  with_server(() => {
+  with_server("--manual", () => {
     reply = write_bytes("stranger", "{each("HELLO", "\u{c}")}\nMECHANISMS\n", 1s)
     expect reply.bytes() == "ERR unknown\n"
     expect reply.is_closed()
@@ -348,7 +345,7 @@ test "a line that isn't a command closes the connection, and the lines after it 
 
 test "a blank line is answered, and the rest of the script is run" {
   end = each("\n", "\r\n")
-  with_sections(2, () => {
+  with_server("--manual --sections 2", () => {
     reply = write_bytes("engineer", "STATUS{end}{end}  \t{end}STOP 1{end}", 1s)
     expect reply.bytes().utf8_lossy()
       == "OK 1\nspeed=10.0 set_speed=10.0 sections=2 cycles=0 lumps=0\nOK 0\nOK 0\nOK 0\n"
@@ -357,7 +354,7 @@ test "a blank line is answered, and the rest of the script is run" {
 }
 
 test "after a blank line, one that isn't a command still closes the connection" {
-  with_sections(2, () => {
+  with_server("--manual --sections 2", () => {
     reply = write_bytes("stranger", "\nHELLO\nSTOP 1\n", 1s)
     expect reply.bytes().utf8_lossy() == "OK 0\nERR unknown\n"
     expect reply.is_closed()
@@ -410,7 +407,7 @@ test "each line of a script is answered and run, up to one that's neither blank 
     is_closed = line is :stranger(_, _)
   }
 
-  with_sections(2, () => {
+  with_server("--manual --sections 2", () => {
     reply = write_bytes("script", sent, 1s)
     expect reply.bytes().utf8_lossy() == replies
     expect reply.is_closed() == is_closed
@@ -419,7 +416,7 @@ test "each line of a script is answered and run, up to one that's neither blank 
 }
 
 test "a line that's too long closes the connection" {
-  with_server(() => {
+  with_server("--manual", () => {
     reply = write_bytes("stranger", "MECHANISMS{" ".repeat(9_000)}\n", 1s)
     expect reply.bytes() == "ERR too_long\n"
     expect reply.is_closed()
@@ -427,7 +424,7 @@ test "a line that's too long closes the connection" {
 }
 
 test "a shutdown doesn't wait for an idle client, or for the next cut" {
-  with_live_server(() => {
+  with_server("--sections 2", () => {
     expect ask("MECHANISMS").starts_with("OK")
     since = checkpoint()
     send_sigterm()
@@ -438,24 +435,13 @@ test "a shutdown doesn't wait for an idle client, or for the next cut" {
 
 // ## Cooling
 
-// The lines of a reply that's OK.
-fn answer(request: Str) -> List<Text> {
-  lines = ask(request).lines().map(line => copy line)
-  expect lines[0] == "OK {lines.size - 1}"
-  copy lines[1..]
-}
-
-fn carry_out(requests: [Str]) {
-  for request in requests { expect ask(request) == "OK 0" }
-}
-
 const usual_cooling: List<Text> = [
   "1 blank_mold=100.0 blow_mold=100.0",
   "2 blank_mold=100.0 blow_mold=100.0",
 ]
 
 test "COOLING shows what SET last set, along with angles and speed" {
-  with_sections(2, () => {
+  with_server("--manual --sections 2", () => {
     carry_out(["CHECK all.blank_mold.cooling=50"])
     expect answer("COOLING") == usual_cooling
     expect ask("COOLING 1") == "ERR usage COOLING"
@@ -471,7 +457,7 @@ test "COOLING shows what SET last set, along with angles and speed" {
 test "a change that's refused leaves the cooling, the angles and the speed as they were" {
   command = each("SET", "CHECK", "FORECAST", "WINDOW")
   start = "{command} {each("", "speed=10.5 1.arm.on=205 2.blank_mold.cooling=50")}"
-  with_sections(2, () => {
+  with_server("--manual --sections 2", () => {
     expect ask("{start} 1.blow_mold.cooling=150 2.arm.on=190")
       == "ERR collision section=2 at=190.0 arm blank_mold"
     for percent in ["19.9", "300.1", "100.25"] {
@@ -487,7 +473,7 @@ test "a change that's refused leaves the cooling, the angles and the speed as th
 
 test "a value with a sign or an exponent is refused, and changes nothing" {
   command = each("SET", "CHECK", "FORECAST", "WINDOW")
-  with_sections(2, () => {
+  with_server("--manual --sections 2", () => {
     for (change, what) in [
       ("speed=+1", "speed"),
       ("speed=1e1", "speed"),
@@ -507,7 +493,7 @@ test "a value with a sign or an exponent is refused, and changes nothing" {
 }
 
 test "a value may begin with its point, or end in zeros" {
-  with_sections(2, () => {
+  with_server("--manual --sections 2", () => {
     carry_out(["SET speed=10.50 1.blank_mold.on=.5 1.blow_mold.cooling=100.20"])
     expect ask("STATUS").contains(" set_speed=10.5 ")
     expect answer("TIMING 1").has("blank_mold on=0.5 off=178.0")
@@ -518,7 +504,7 @@ test "a value may begin with its point, or end in zeros" {
 test "HEAT agrees with a separate model at any cooling, in just the section that has it" {
   sections = each(2, 7)
   (blank_percent, blow_percent) = each((20, 300), (300, 20), (75, 150))
-  with_sections(sections, () => {
+  with_server("--manual --sections {sections}", () => {
     change = "SET 2.blank_mold.cooling={blank_percent} 2.blow_mold.cooling={blow_percent}"
     carry_out([change, "ADVANCE 20"])
 
@@ -530,7 +516,7 @@ test "HEAT agrees with a separate model at any cooling, in just the section that
 }
 
 test "a cooling starts at the section's own next turn" {
-  with_sections(2, () => {
+  with_server("--manual --sections 2", () => {
     carry_out(["SET all.blank_mold.cooling=300 all.blow_mold.cooling=300", "ADVANCE 1"])
     expect answer("HEAT")
       == ["1 blank_mold_c=439 blow_mold_c=429", "2 blank_mold_c=440 blow_mold_c=440"]
@@ -548,7 +534,7 @@ fn stand_warm() {
 }
 
 test "less cooling keeps a stopped section warm" {
-  with_sections(2, () => {
+  with_server("--manual --sections 2", () => {
     stand_warm()
     expect answer("HEAT")[1].starts_with("2 blank_mold_c=269 blow_mold_c=298 ")
   })
@@ -557,7 +543,7 @@ test "less cooling keeps a stopped section warm" {
 // ## FORECAST
 
 test "FORECAST says what the glass would come to, with a change or without, and changes nothing" {
-  with_sections(2, () => {
+  with_server("--manual --sections 2", () => {
     expect answer("FORECAST") == [
       "1 settles=bottle parison_c=956 bottle_c=732 bottles=99 slumped=0 cracked=0 diverted=0",
       "2 settles=bottle parison_c=956 bottle_c=732 bottles=98 slumped=0 cracked=0 diverted=0",
@@ -572,7 +558,7 @@ test "FORECAST says what the glass would come to, with a change or without, and 
 
 test "once the change is made, the machine does what FORECAST said" {
   change = "speed=13.3 all.blow_mold.cooling=200"
-  with_sections(2, () => {
+  with_server("--manual --sections 2", () => {
     expect answer("FORECAST {change}") == [
       "1 settles=bottle parison_c=1001 bottle_c=766 bottles=85 slumped=14 cracked=0 diverted=0",
       "2 settles=bottle parison_c=1001 bottle_c=766 bottles=85 slumped=13 cracked=0 diverted=0",
@@ -593,7 +579,7 @@ test "once the change is made, the machine does what FORECAST said" {
 }
 
 test "FORECAST counts what a stopped section would crack as it warms up, and leaves it stopped" {
-  with_sections(2, () => {
+  with_server("--manual --sections 2", () => {
     carry_out(["ADVANCE 100", "STOP 2", "ADVANCE 100"])
     expect answer("FORECAST") == [
       "1 settles=bottle parison_c=956 bottle_c=732 bottles=100 slumped=0 cracked=0 diverted=0",
@@ -605,7 +591,7 @@ test "FORECAST counts what a stopped section would crack as it warms up, and lea
 }
 
 test "FORECAST shows that a section that was kept warm would crack fewer" {
-  with_sections(2, () => {
+  with_server("--manual --sections 2", () => {
     stand_warm()
     expect answer("FORECAST 2.blank_mold.cooling=100 2.blow_mold.cooling=100")[1]
       == "2 settles=bottle parison_c=956 bottle_c=732 bottles=95 slumped=0 cracked=3 diverted=0"
@@ -613,7 +599,7 @@ test "FORECAST shows that a section that was kept warm would crack fewer" {
 }
 
 test "FORECAST counts a lump that a change of timing would divert" {
-  with_sections(2, () => {
+  with_server("--manual --sections 2", () => {
     carry_out(["SET 2.arm.off=335 2.blow_head.on=10 2.blank_mold.on=5", "ADVANCE 1"])
     expect answer("FORECAST 2.arm.off=274 2.blank_mold.on=0")[1].ends_with(" diverted=1")
   })
@@ -657,7 +643,7 @@ test "whatever was done before, FORECAST and WINDOW change nothing, and FORECAST
   settings: Settings,
 ) {
   change = settings.map(setting => setting.words()).join(" ")
-  with_sections(2, () => {
+  with_server("--manual --sections 2", () => {
     for action in actions { _ = ask(action.request()) }
     shown = all_that_shows()
     reply = ask("FORECAST {change}")
@@ -691,7 +677,7 @@ test "whatever was done before, FORECAST and WINDOW change nothing, and FORECAST
 // ## WINDOW
 
 test "WINDOW gives the speeds that make good bottles, whatever speed is set or named" {
-  with_sections(2, () => {
+  with_server("--manual --sections 2", () => {
     carry_out(["SET speed={each(10, 2, 13)}"])
     expect answer("WINDOW {each("", "speed=1", "speed=13.3")}") == [
       "slowest=7.9 fastest=11.6",
@@ -702,7 +688,7 @@ test "WINDOW gives the speeds that make good bottles, whatever speed is set or n
 }
 
 test "WINDOW refuses a change that collides at the speed that's set or named" {
-  with_sections(2, () => {
+  with_server("--manual --sections 2", () => {
     expect ask("WINDOW speed=13.4") == "ERR collision section=1 at=252.0 arm.advance blow_mold"
     expect ask("WINDOW 2.arm.on=192") == "ERR collision section=2 at=192.0 arm blank_mold"
     expect answer("WINDOW 2.arm.on=192 speed=1") == [
@@ -714,7 +700,7 @@ test "WINDOW refuses a change that collides at the speed that's set or named" {
 }
 
 test "with more cooling, the window reaches the limit" {
-  with_sections(2, () => {
+  with_server("--manual --sections 2", () => {
     expect answer("WINDOW all.blow_mold.cooling=200") == [
       "slowest=9.5 fastest=13.3",
       "below: cracked section=1 blow_mold",
@@ -725,7 +711,7 @@ test "with more cooling, the window reaches the limit" {
 }
 
 test "WINDOW names the section and the mold, whether that section is running or stopped" {
-  with_sections(2, () => {
+  with_server("--manual --sections 2", () => {
     carry_out(["{each("START", "STOP")} 2"])
     expect answer("WINDOW 2.blank_mold.cooling=50 2.blow_mold.cooling=150") == [
       "slowest=8.0 fastest=10.7",
@@ -736,7 +722,7 @@ test "WINDOW names the section and the mold, whether that section is running or 
 }
 
 test "WINDOW says none if no speed suits every section" {
-  with_sections(2, () => {
+  with_server("--manual --sections 2", () => {
     stand_warm()
     expect answer("WINDOW") == ["none"]
   })
@@ -744,7 +730,7 @@ test "WINDOW says none if no speed suits every section" {
 
 test "glass that settles at 649.9996 °C cracks in every section, however many there are" {
   sections = each(1..=12)
-  with_sections(sections, () => {
+  with_server("--manual --sections {sections}", () => {
     carry_out([
       "SET speed=10.7 all.blank_mold.cooling=300 all.blow_mold.cooling=230",
       "ADVANCE 1000",
@@ -768,7 +754,7 @@ test "a window may have just the slowest speed that there is" {
     "blank_mold.off=13 arm.on=15 blow_mold.on=19 arm.off=21 blow_head.on=24 blow_head.off=27",
     "blow_mold.off=30 takeout.on=32 takeout.off=35",
   ].join(" ")
-  with_sections(2, () => {
+  with_server("--manual --sections 2", () => {
     expect answer("WINDOW speed=1 all.{angles.replace(" ", " all.")}") == [
       "slowest=1.0 fastest=1.0",
       "below: bad speed",
@@ -780,7 +766,7 @@ test "a window may have just the slowest speed that there is" {
 test "while another client makes a change, FORECAST and WINDOW see all of it or none" {
   change = "speed=13.3 all.blow_mold.cooling=200"
   questions = ["FORECAST", "WINDOW"]
-  with_sections(2, () => {
+  with_server("--manual --sections 2", () => {
     before = questions.map(question => ask(question))
     after = questions.map(question => ask("{question} {change}"))
     requests: List<Text> = ["FORECAST", "WINDOW", "SET {change}"]
@@ -795,7 +781,7 @@ test "while another client makes a change, FORECAST and WINDOW see all of it or 
 // ## SWAB
 
 test "SWAB diverts a section's next lumps, and then it takes glass again by itself" {
-  with_sections(2, () => {
+  with_server("--manual --sections 2", () => {
     carry_out(["ADVANCE 100", "SWAB 1 3"])
     expect report_line(1)
       == "1 swabbing lumps=100 bottles=99 slumped=0 cracked=0 diverted=0 forming=1"
@@ -818,7 +804,7 @@ test "SWAB diverts a section's next lumps, and then it takes glass again by itse
 }
 
 test "the molds cool during a long swab, and crack the next bottles" {
-  with_sections(2, () => {
+  with_server("--manual --sections 2", () => {
     carry_out(["ADVANCE 100", "SWAB 2 20", "ADVANCE 20"])
     expect answer("HEAT")[1].starts_with("2 blank_mold_c=274 blow_mold_c=303 ")
 
@@ -829,14 +815,14 @@ test "the molds cool during a long swab, and crack the next bottles" {
 }
 
 test "a second SWAB replaces the number still to be skipped" {
-  with_sections(2, () => {
+  with_server("--manual --sections 2", () => {
     carry_out(["SWAB 1 5", "ADVANCE 2", "SWAB 1 1", "ADVANCE 4"])
     expect report_line(1) == "1 running lumps=6 bottles=2 slumped=0 cracked=0 diverted=3 forming=1"
   })
 }
 
 test "START ends a swab early" {
-  with_sections(2, () => {
+  with_server("--manual --sections 2", () => {
     carry_out(["SWAB 1 10", "ADVANCE 2", "START 1"])
     expect report_line(1) == "1 running lumps=2 bottles=0 slumped=0 cracked=0 diverted=2 forming=0"
 
@@ -846,7 +832,7 @@ test "START ends a swab early" {
 }
 
 test "a new speed and cooling are taken up during a swab" {
-  with_sections(2, () => {
+  with_server("--manual --sections 2", () => {
     change = "SET speed=11 2.blank_mold.cooling=20 2.blow_mold.cooling=20"
     carry_out(["ADVANCE 100", "SWAB 2 20", change, "ADVANCE 20"])
     expect answer("HEAT")[1].starts_with("2 blank_mold_c=391 blow_mold_c=434 ")
@@ -857,7 +843,7 @@ test "a new speed and cooling are taken up during a swab" {
 }
 
 test "a SWAB that's misused says how, with a bad section first, and swabs nothing" {
-  with_sections(2, () => {
+  with_server("--manual --sections 2", () => {
     for words in ["1 0", "1 21", "1 2.5"] { expect ask("SWAB {words}") == "ERR bad lumps" }
     for words in ["3 2", "all 2", "3 0"] { expect ask("SWAB {words}") == "ERR bad section" }
     for words in ["", "1", "1 2 3"] { expect ask("SWAB {words}") == "ERR usage SWAB section lumps" }
@@ -870,7 +856,7 @@ test "a SWAB that's misused says how, with a bad section first, and swabs nothin
 test "a stopped section gets no glass until START, whatever is swabbed" {
   swab = "SWAB 1 {each(2, 20)}"
   (first, second, reply) = each(("STOP 1", swab, "ERR stopped section=1"), (swab, "STOP 1", "OK 0"))
-  with_sections(2, () => {
+  with_server("--manual --sections 2", () => {
     carry_out([first])
     expect ask(second) == reply
     expect stopped_sections() == [1]
@@ -884,7 +870,7 @@ test "a stopped section gets no glass until START, whatever is swabbed" {
 }
 
 test "SWAB on a stopped section says so, and works again after START" {
-  with_sections(2, () => {
+  with_server("--manual --sections 2", () => {
     carry_out(["STOP 1"])
     expect ask("SWAB 1 3") == "ERR stopped section=1"
     expect ask("SWAB 1 0") == "ERR bad lumps"
@@ -899,7 +885,7 @@ test "SWAB on a stopped section says so, and works again after START" {
 }
 
 test "a section that was stopped during a swab can't be swabbed, though the others can" {
-  with_sections(2, () => {
+  with_server("--manual --sections 2", () => {
     carry_out(["SWAB 2 5", "STOP 2"])
     expect ask("SWAB 2 1") == "ERR stopped section=2"
     carry_out(["SWAB 1 1"])
@@ -910,7 +896,7 @@ test "a section that was stopped during a swab can't be swabbed, though the othe
 test "whatever was done before, a SWAB that's OK has started, and only START ends a stop" (
   actions: Actions,
 ) {
-  with_sections(2, () => {
+  with_server("--manual --sections 2", () => {
     var skips = [0, 0], is_stopped = [false, false]
     for action in actions {
       shown = all_that_shows()
@@ -943,7 +929,7 @@ test "whatever was done before, a SWAB that's OK has started, and only START end
 }
 
 test "FORECAST counts the rest of a swab, and leaves it under way" {
-  with_sections(2, () => {
+  with_server("--manual --sections 2", () => {
     carry_out(["ADVANCE 100", "SWAB 2 20", "ADVANCE 5"])
     expect answer("FORECAST")[1].ends_with(" bottles=80 slumped=0 cracked=3 diverted=15")
     expect report_line(2)
@@ -956,7 +942,7 @@ test "FORECAST counts the rest of a swab, and leaves it under way" {
 }
 
 test "a swab ends by the clock too" {
-  with_live_server(() => {
+  with_server("--sections 2", () => {
     carry_out(["SWAB 1 3"])
     wait(14s)  // Section 1's turns come at 3 s, 9 s and 15 s.
     expect report_line(1) == "1 swabbing lumps=2 bottles=0 slumped=0 cracked=0 diverted=2 forming=0"
@@ -967,7 +953,7 @@ test "a swab ends by the clock too" {
 }
 
 test "when clients swab, stop and advance at once, the stop holds and the swab is exact" {
-  with_sections(2, () => {
+  with_server("--manual --sections 2", () => {
     requests = ["SWAB 1 2", "STOP 1", "SWAB 2 3", "ADVANCE 2"]
     replies = simulate(only: [], () => tasks.map(requests, request => send(request, request)))
     expect replies[0] is "OK 0" | "ERR stopped section=1"  // The STOP may have come first.
