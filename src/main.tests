@@ -2,35 +2,19 @@
 import sim
 import tasks
 import server/scenarios { checkpoint, send_sigterm, wait, write_bytes }
-import ./heat { Mold, Percent }
-import ./section { Skips }
+import ./scenes/actions { Actions, Settings }
+import ./scenes/engineer {
+  all_that_shows, answer, arm_of, ask, carry_out, field, report_line, send, stand_warm,
+  stopped_sections, usual_cooling,
+}
 import ./thermometer { Contacts, Shift }
 
 with scenarios
 
 // Starts a fresh server with these flags. With --manual the machine only moves on ADVANCE, so a
 // test knows just where it is.
-fn with_server(flags: Str, scene: fn()) {
+pub fn with_server(flags: Str, scene: fn()) {
   scenarios.run(main, settings: "--listen 127.0.0.1:8090 {flags}".words().list(), scene)
-}
-
-// Sends a request on the named connection, which stays open, and returns the reply.
-fn send(connection: Str, request: Str) -> Text {
-  write_bytes(connection, "{request}\n", 1s).bytes().utf8_lossy().trim_end()
-}
-
-fn ask(request: Str) -> Text { send("engineer", request) }
-
-// The lines of a reply that's OK.
-fn answer(request: Str) -> List<Text> {
-  lines = ask(request).lines().map(line => copy line)
-  expect lines[0] == "OK {lines.size - 1}"
-  copy lines[1..]
-}
-
-// Sends each request in turn, and expects it to be accepted.
-fn carry_out(requests: [Str]) {
-  for request in requests { expect ask(request) == "OK 0" }
 }
 
 const readme: Str = embed "../README.md"
@@ -69,9 +53,6 @@ test "MECHANISMS lists how long each stroke takes" {
     expect lines[4] == "arm advance_ms=650 retract_ms=500"
   })
 }
-
-// The line of TIMING that's about the arm.
-fn arm_of(section: Int) -> Text { ask("TIMING {section}").lines()[5] }
 
 test "SET changes the sections that it names, and CHECK changes nothing" {
   with_server("--manual", () => {
@@ -134,9 +115,6 @@ test "of two changes at once that are only safe apart, exactly one is made" {
   })
 }
 
-// A line of REPORT. The total comes after the last section.
-fn report_line(number: Int) -> Text { ask("REPORT").lines()[number] }
-
 test "STOP keeps glass from a section until START, and REPORT accounts for every lump" {
   with_server("--manual", () => {
     carry_out(["ADVANCE 10", "STOP 2", "STOP 2", "ADVANCE 3"])
@@ -165,11 +143,6 @@ test "after a slowdown, a lump's strokes still have the room that they had at th
 
     expect report_line(2).contains(" diverted={diverted} ")
   })
-}
-
-fn stopped_sections() -> List<Int> {
-  report = ask("REPORT")
-  report.lines().filter_map(line => try line.cut_text(" stopped ").0.to_int())
 }
 
 test "STOP and START act on just the section that they name" {
@@ -203,12 +176,6 @@ test "REPORT and HEAT show which sections slump or crack their bottles" {
     heat = ask("HEAT")
     expect heat.lines()[2].contains(" last=slumped ") and heat.lines()[3].contains(" last=cracked ")
   })
-}
-
-// The number after `name=` in a line.
-fn field(line: Str, name: Str) -> F64 {
-  word = line.words().first_where(word => word.starts_with("{name}=")) else panic("no {name}")
-  word[name.size + 1..].to_float() else panic("{name} isn't a number")
 }
 
 // HEAT rounds to a degree, or a tenth of a kilojoule. The rest allows for the model's own steps of
@@ -435,11 +402,6 @@ test "a shutdown doesn't wait for an idle client, or for the next cut" {
 
 // ## Cooling
 
-const usual_cooling: List<Text> = [
-  "1 blank_mold=100.0 blow_mold=100.0",
-  "2 blank_mold=100.0 blow_mold=100.0",
-]
-
 test "COOLING shows what SET last set, along with angles and speed" {
   with_server("--manual --sections 2", () => {
     carry_out(["CHECK all.blank_mold.cooling=50"])
@@ -523,16 +485,6 @@ test "a cooling starts at the section's own next turn" {
   })
 }
 
-// Section 2 runs for 100 cycles, and then stands for 100 with the least cooling.
-fn stand_warm() {
-  carry_out([
-    "ADVANCE 100",
-    "STOP 2",
-    "SET 2.blank_mold.cooling=20 2.blow_mold.cooling=20",
-    "ADVANCE 100",
-  ])
-}
-
 test "less cooling keeps a stopped section warm" {
   with_server("--manual --sections 2", () => {
     stand_warm()
@@ -603,39 +555,6 @@ test "FORECAST counts a lump that a change of timing would divert" {
     carry_out(["SET 2.arm.off=335 2.blow_head.on=10 2.blank_mold.on=5", "ADVANCE 1"])
     expect answer("FORECAST 2.arm.off=274 2.blank_mold.on=0")[1].ends_with(" diverted=1")
   })
-}
-
-type Pair = Int where 1 <= it <= 2
-type Gear = Int where 5 <= it <= 14
-
-// Something that an engineer does to a machine with two sections. Some of these are refused.
-type Action = stop(Pair) | start(Pair) | swab(Pair, Skips) | advance(u8) | set(Setting)
-
-type Setting = speed(Gear) | cooling(Pair, Mold, Percent) | late_arm(Pair) | usual_arm(Pair)
-type Actions = List<Action> where it.size <= 12
-type Settings = List<Setting> where it.size <= 4
-
-fn Setting.words(self) -> Text {
-  match self {
-    :speed(speed) => "speed={speed}"
-    :cooling(at, mold, percent) => "{at}.{mold.name}.cooling={percent}"
-    :late_arm(at) => "{at}.arm.off=335 {at}.blow_head.on=10 {at}.blank_mold.on=5"
-    :usual_arm(at) => "{at}.arm.off=274 {at}.blow_head.on=316 {at}.blank_mold.on=0"
-  }
-}
-
-fn Action.request(self) -> Text {
-  match self {
-    :stop(at) => "STOP {at}"
-    :start(at) => "START {at}"
-    :swab(at, lumps) => "SWAB {at} {lumps}"
-    :advance(cycles) => "ADVANCE {cycles}"
-    :set(setting) => "SET {setting.words()}"
-  }
-}
-
-fn all_that_shows() -> List<Text> {
-  ["STATUS", "REPORT", "HEAT", "COOLING", "TIMING 1", "TIMING 2"].map(request => ask(request))
 }
 
 test "whatever was done before, FORECAST and WINDOW change nothing, and FORECAST comes true" (
@@ -778,156 +697,6 @@ test "while another client makes a change, FORECAST and WINDOW see all of it or 
   })
 }
 
-// ## SWAB
-
-test "SWAB diverts a section's next lumps, and then it takes glass again by itself" {
-  with_server("--manual --sections 2", () => {
-    carry_out(["ADVANCE 100", "SWAB 1 3"])
-    expect report_line(1)
-      == "1 swabbing lumps=100 bottles=99 slumped=0 cracked=0 diverted=0 forming=1"
-
-    carry_out(["ADVANCE 2"])
-    expect report_line(1)
-      == "1 swabbing lumps=102 bottles=100 slumped=0 cracked=0 diverted=2 forming=0"
-
-    carry_out(["ADVANCE 1"])
-    expect report_line(1)
-      == "1 running lumps=103 bottles=100 slumped=0 cracked=0 diverted=3 forming=0"
-
-    carry_out(["ADVANCE 10"])
-    expect answer("REPORT") == [
-      "1 running lumps=113 bottles=109 slumped=0 cracked=0 diverted=3 forming=1",
-      "2 running lumps=113 bottles=111 slumped=0 cracked=0 diverted=0 forming=2",
-      "total lumps=226 bottles=220 slumped=0 cracked=0 diverted=3 forming=3",
-    ]
-  })
-}
-
-test "the molds cool during a long swab, and crack the next bottles" {
-  with_server("--manual --sections 2", () => {
-    carry_out(["ADVANCE 100", "SWAB 2 20", "ADVANCE 20"])
-    expect answer("HEAT")[1].starts_with("2 blank_mold_c=274 blow_mold_c=303 ")
-
-    carry_out(["ADVANCE 30"])
-    expect report_line(2)
-      == "2 running lumps=150 bottles=125 slumped=0 cracked=3 diverted=20 forming=2"
-  })
-}
-
-test "a second SWAB replaces the number still to be skipped" {
-  with_server("--manual --sections 2", () => {
-    carry_out(["SWAB 1 5", "ADVANCE 2", "SWAB 1 1", "ADVANCE 4"])
-    expect report_line(1) == "1 running lumps=6 bottles=2 slumped=0 cracked=0 diverted=3 forming=1"
-  })
-}
-
-test "START ends a swab early" {
-  with_server("--manual --sections 2", () => {
-    carry_out(["SWAB 1 10", "ADVANCE 2", "START 1"])
-    expect report_line(1) == "1 running lumps=2 bottles=0 slumped=0 cracked=0 diverted=2 forming=0"
-
-    carry_out(["ADVANCE 4"])
-    expect report_line(1) == "1 running lumps=6 bottles=3 slumped=0 cracked=0 diverted=2 forming=1"
-  })
-}
-
-test "a new speed and cooling are taken up during a swab" {
-  with_server("--manual --sections 2", () => {
-    change = "SET speed=11 2.blank_mold.cooling=20 2.blow_mold.cooling=20"
-    carry_out(["ADVANCE 100", "SWAB 2 20", change, "ADVANCE 20"])
-    expect answer("HEAT")[1].starts_with("2 blank_mold_c=391 blow_mold_c=434 ")
-    expect answer("STATUS")[0].starts_with("speed=11.0 ")
-    expect report_line(2)
-      == "2 running lumps=120 bottles=100 slumped=0 cracked=0 diverted=20 forming=0"
-  })
-}
-
-test "a SWAB that's misused says how, with a bad section first, and swabs nothing" {
-  with_server("--manual --sections 2", () => {
-    for words in ["1 0", "1 21", "1 2.5"] { expect ask("SWAB {words}") == "ERR bad lumps" }
-    for words in ["3 2", "all 2", "3 0"] { expect ask("SWAB {words}") == "ERR bad section" }
-    for words in ["", "1", "1 2 3"] { expect ask("SWAB {words}") == "ERR usage SWAB section lumps" }
-    for section in 1..=2 {
-      expect report_line(section).starts_with("{section} running ")
-    }
-  })
-}
-
-test "a stopped section gets no glass until START, whatever is swabbed" {
-  swab = "SWAB 1 {each(2, 20)}"
-  (first, second, reply) = each(("STOP 1", swab, "ERR stopped section=1"), (swab, "STOP 1", "OK 0"))
-  with_server("--manual --sections 2", () => {
-    carry_out([first])
-    expect ask(second) == reply
-    expect stopped_sections() == [1]
-
-    carry_out(["ADVANCE 5"])
-    expect report_line(1) == "1 stopped lumps=5 bottles=0 slumped=0 cracked=0 diverted=5 forming=0"
-
-    carry_out(["START 1", "ADVANCE 1"])
-    expect report_line(1) == "1 running lumps=6 bottles=0 slumped=0 cracked=0 diverted=5 forming=1"
-  })
-}
-
-test "SWAB on a stopped section says so, and works again after START" {
-  with_server("--manual --sections 2", () => {
-    carry_out(["STOP 1"])
-    expect ask("SWAB 1 3") == "ERR stopped section=1"
-    expect ask("SWAB 1 0") == "ERR bad lumps"
-    expect ask("SWAB 1") == "ERR usage SWAB section lumps"
-
-    carry_out(["ADVANCE 5"])
-    expect report_line(1) == "1 stopped lumps=5 bottles=0 slumped=0 cracked=0 diverted=5 forming=0"
-
-    carry_out(["START 1", "SWAB 1 3", "ADVANCE 5"])
-    expect report_line(1) == "1 running lumps=10 bottles=1 slumped=0 cracked=0 diverted=8 forming=1"
-  })
-}
-
-test "a section that was stopped during a swab can't be swabbed, though the others can" {
-  with_server("--manual --sections 2", () => {
-    carry_out(["SWAB 2 5", "STOP 2"])
-    expect ask("SWAB 2 1") == "ERR stopped section=2"
-    carry_out(["SWAB 1 1"])
-  })
-}
-
-// `skips` and `is_stopped` are what an engineer would believe of each section, from the replies.
-test "whatever was done before, a SWAB that's OK has started, and only START ends a stop" (
-  actions: Actions,
-) {
-  with_server("--manual --sections 2", () => {
-    var skips = [0, 0], is_stopped = [false, false]
-    for action in actions {
-      shown = all_that_shows()
-      reply = ask(action.request())
-      if action is :swab(at, _) {
-        expect (reply == "ERR stopped section={at}") == is_stopped[at - 1]
-      }
-
-      if reply != "OK 0" {
-        expect all_that_shows() == shown
-        continue
-      }
-
-      match action {
-        :stop(at) | :start(at) => {
-          is_stopped[at - 1] = action is :stop(_)
-          skips[at - 1] = 0
-        }
-        :swab(at, lumps) => skips[at - 1] = lumps
-        :advance(cycles) => for edit left in skips { left = max(left - cycles, 0) }
-        :set(_) => {}
-      }
-
-      for at in 0..2 {
-        expect report_line(at + 1).contains(" swabbing ") == (skips[at] > 0)
-        expect report_line(at + 1).contains(" stopped ") == is_stopped[at]
-      }
-    }
-  })
-}
-
 test "FORECAST counts the rest of a swab, and leaves it under way" {
   with_server("--manual --sections 2", () => {
     carry_out(["ADVANCE 100", "SWAB 2 20", "ADVANCE 5"])
@@ -938,29 +707,5 @@ test "FORECAST counts the rest of a swab, and leaves it under way" {
     carry_out(["ADVANCE 100"])
     expect report_line(2)
       == "2 running lumps=205 bottles=180 slumped=0 cracked=3 diverted=20 forming=2"
-  })
-}
-
-test "a swab ends by the clock too" {
-  with_server("--sections 2", () => {
-    carry_out(["SWAB 1 3"])
-    wait(14s)  // Section 1's turns come at 3 s, 9 s and 15 s.
-    expect report_line(1) == "1 swabbing lumps=2 bottles=0 slumped=0 cracked=0 diverted=2 forming=0"
-
-    wait(8s)
-    expect report_line(1) == "1 running lumps=4 bottles=0 slumped=0 cracked=0 diverted=3 forming=1"
-  })
-}
-
-test "when clients swab, stop and advance at once, the stop holds and the swab is exact" {
-  with_server("--manual --sections 2", () => {
-    requests = ["SWAB 1 2", "STOP 1", "SWAB 2 3", "ADVANCE 2"]
-    replies = simulate(only: [], () => tasks.map(requests, request => send(request, request)))
-    expect replies[0] is "OK 0" | "ERR stopped section=1"  // The STOP may have come first.
-    expect replies[1..].all(reply => reply == "OK 0")
-
-    carry_out(["ADVANCE 10"])
-    expect stopped_sections() == [1]
-    expect report_line(2) == "2 running lumps=12 bottles=7 slumped=0 cracked=0 diverted=3 forming=2"
   })
 }

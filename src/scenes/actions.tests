@@ -1,0 +1,32 @@
+// What the scenes with generated inputs ask of a machine with two sections.
+import ../heat { Mold, Percent }
+import ../section { Skips }
+
+pub type Pair = Int where 1 <= it <= 2
+pub type Gear = Int where 5 <= it <= 14
+
+// Something that an engineer does to a machine with two sections. Some of these are refused.
+pub type Action = stop(Pair) | start(Pair) | swab(Pair, Skips) | advance(u8) | set(Setting)
+
+pub type Setting = speed(Gear) | cooling(Pair, Mold, Percent) | late_arm(Pair) | usual_arm(Pair)
+pub type Actions = List<Action> where it.size <= 12
+pub type Settings = List<Setting> where it.size <= 4
+
+pub fn Setting.words(self) -> Text {
+  match self {
+    :speed(speed) => "speed={speed}"
+    :cooling(at, mold, percent) => "{at}.{mold.name}.cooling={percent}"
+    :late_arm(at) => "{at}.arm.off=335 {at}.blow_head.on=10 {at}.blank_mold.on=5"
+    :usual_arm(at) => "{at}.arm.off=274 {at}.blow_head.on=316 {at}.blank_mold.on=0"
+  }
+}
+
+pub fn Action.request(self) -> Text {
+  match self {
+    :stop(at) => "STOP {at}"
+    :start(at) => "START {at}"
+    :swab(at, lumps) => "SWAB {at} {lumps}"
+    :advance(cycles) => "ADVANCE {cycles}"
+    :set(setting) => "SET {setting.words()}"
+  }
+}
