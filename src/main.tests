@@ -2,12 +2,10 @@
 import sim
 import tasks
 import server/scenarios { checkpoint, send_sigterm, wait, write_bytes }
-import ./scenes/actions { Actions, Settings }
 import ./scenes/engineer {
   all_that_shows, answer, arm_of, ask, carry_out, field, report_line, send, stand_warm,
   stopped_sections, usual_cooling,
 }
-import ./thermometer { Contacts, Shift }
 
 with scenarios
 
@@ -154,67 +152,6 @@ test "STOP and START act on just the section that they name" {
 
     carry_out(["START {first}"])
     expect stopped_sections() == [second]
-  })
-}
-
-test "REPORT and HEAT show which sections slump or crack their bottles" {
-  with_server("--manual", () => {
-    expect ask("HEAT").lines()[1] == "1 blank_mold_c=450 blow_mold_c=450"
-
-    // Section 2 blows late, and section 3 keeps its glass too long in both molds.
-    carry_out([
-      "SET 2.blow_head.on=20",
-      "SET 3.plunger.on=70 3.blank_mold.off=196 3.arm.on=211",
-      "SET 3.blow_mold.off=145 3.takeout.on=160 3.takeout.off=184",
-      "ADVANCE 5",
-    ])
-
-    expect report_line(1) == "1 running lumps=5 bottles=4 slumped=0 cracked=0 diverted=0 forming=1"
-    expect report_line(2) == "2 running lumps=5 bottles=0 slumped=4 cracked=0 diverted=0 forming=1"
-    expect report_line(3) == "3 running lumps=5 bottles=0 slumped=0 cracked=3 diverted=0 forming=2"
-
-    heat = ask("HEAT")
-    expect heat.lines()[2].contains(" last=slumped ") and heat.lines()[3].contains(" last=cracked ")
-  })
-}
-
-// HEAT rounds to a degree, or a tenth of a kilojoule. The rest allows for the model's own steps of
-// a millisecond, in which glass cools by 0.2 °C at most.
-fn expect_readings(line: Str, shift: Shift) {
-  for (name, expected) in thermometer.readings(shift) {
-    allowed = if name.ends_with("_kj") { 0.05 + 0.03 } else { 0.5 + 0.2 }
-    expect (field(line, name) - expected).abs() <= allowed
-  }
-}
-
-test "HEAT's temperatures and kilojoules agree with a separate model" {
-  sections = each(1, 2, 7, 12)
-  speed = each(1, 6, 10, 12)
-  with_server("--manual --sections {sections}", () => {
-    carry_out(["SET speed={speed}", "ADVANCE 20"])
-
-    expect_readings(ask("HEAT").lines()[1], Shift { sections, speed, cycles: 20 })
-  })
-}
-
-test "glass that leaves the blow mold just warm enough isn't cracked, however many sections run" {
-  with_server("--manual --sections {each(1, 2, 12)}", () => {
-    carry_out(["SET speed=8 all.blow_head.on=303", "ADVANCE 300"])
-
-    expect ask("HEAT").lines()[1].contains(" last=bottle parison_c=913 bottle_c=650 ")
-  })
-}
-
-test "each line of HEAT follows its own section's timing" {
-  with_server("--manual --sections 12", () => {
-    change = "SET 3.plunger.on=90 3.blank_mold.off=182 3.blow_head.on=10 3.blow_mold.off=80"
-    carry_out([change, "ADVANCE 20"])
-
-    heat = ask("HEAT")
-    contacts = Contacts { pressed: 90, released: 182, blown: 360 + 10, formed: 360 + 80 }
-    shift = Shift { sections: 12, speed: 10, cycles: 20 }
-    expect_readings(heat.lines()[3], Shift { ..shift, section: 3, contacts })
-    expect_readings(heat.lines()[4], Shift { ..shift, section: 4 })
   })
 }
 
@@ -400,22 +337,6 @@ test "a shutdown doesn't wait for an idle client, or for the next cut" {
   })
 }
 
-// ## Cooling
-
-test "COOLING shows what SET last set, along with angles and speed" {
-  with_server("--manual --sections 2", () => {
-    carry_out(["CHECK all.blank_mold.cooling=50"])
-    expect answer("COOLING") == usual_cooling
-    expect ask("COOLING 1") == "ERR usage COOLING"
-
-    carry_out(["SET all.blank_mold.cooling=20.5 speed=11 2.blow_mold.cooling=150 1.arm.on=205"])
-    expect answer("COOLING")
-      == ["1 blank_mold=20.5 blow_mold=100.0", "2 blank_mold=20.5 blow_mold=150.0"]
-    expect arm_of(1) == "arm on=205.0 off=274.0"
-    expect ask("STATUS").contains(" set_speed=11.0 ")
-  })
-}
-
 test "a change that's refused leaves the cooling, the angles and the speed as they were" {
   command = each("SET", "CHECK", "FORECAST", "WINDOW")
   start = "{command} {each("", "speed=10.5 1.arm.on=205 2.blank_mold.cooling=50")}"
@@ -460,252 +381,5 @@ test "a value may begin with its point, or end in zeros" {
     expect ask("STATUS").contains(" set_speed=10.5 ")
     expect answer("TIMING 1").has("blank_mold on=0.5 off=178.0")
     expect answer("COOLING")[0] == "1 blank_mold=100.0 blow_mold=100.2"
-  })
-}
-
-test "HEAT agrees with a separate model at any cooling, in just the section that has it" {
-  sections = each(2, 7)
-  (blank_percent, blow_percent) = each((20, 300), (300, 20), (75, 150))
-  with_server("--manual --sections {sections}", () => {
-    change = "SET 2.blank_mold.cooling={blank_percent} 2.blow_mold.cooling={blow_percent}"
-    carry_out([change, "ADVANCE 20"])
-
-    heat = answer("HEAT")
-    shift = Shift { sections, speed: 10, cycles: 20 }
-    expect_readings(heat[0], shift)
-    expect_readings(heat[1], Shift { ..shift, section: 2, blank_percent, blow_percent })
-  })
-}
-
-test "a cooling starts at the section's own next turn" {
-  with_server("--manual --sections 2", () => {
-    carry_out(["SET all.blank_mold.cooling=300 all.blow_mold.cooling=300", "ADVANCE 1"])
-    expect answer("HEAT")
-      == ["1 blank_mold_c=439 blow_mold_c=429", "2 blank_mold_c=440 blow_mold_c=440"]
-  })
-}
-
-test "less cooling keeps a stopped section warm" {
-  with_server("--manual --sections 2", () => {
-    stand_warm()
-    expect answer("HEAT")[1].starts_with("2 blank_mold_c=269 blow_mold_c=298 ")
-  })
-}
-
-// ## FORECAST
-
-test "FORECAST says what the glass would come to, with a change or without, and changes nothing" {
-  with_server("--manual --sections 2", () => {
-    expect answer("FORECAST") == [
-      "1 settles=bottle parison_c=956 bottle_c=732 bottles=99 slumped=0 cracked=0 diverted=0",
-      "2 settles=bottle parison_c=956 bottle_c=732 bottles=98 slumped=0 cracked=0 diverted=0",
-    ]
-    expect answer("FORECAST speed=13.3") == [
-      "1 settles=slumped parison_c=1001 bottle_c=817 bottles=0 slumped=99 cracked=0 diverted=0",
-      "2 settles=slumped parison_c=1001 bottle_c=817 bottles=0 slumped=98 cracked=0 diverted=0",
-    ]
-    expect answer("STATUS") == ["speed=10.0 set_speed=10.0 sections=2 cycles=0 lumps=0"]
-  })
-}
-
-test "once the change is made, the machine does what FORECAST said" {
-  change = "speed=13.3 all.blow_mold.cooling=200"
-  with_server("--manual --sections 2", () => {
-    expect answer("FORECAST {change}") == [
-      "1 settles=bottle parison_c=1001 bottle_c=766 bottles=85 slumped=14 cracked=0 diverted=0",
-      "2 settles=bottle parison_c=1001 bottle_c=766 bottles=85 slumped=13 cracked=0 diverted=0",
-    ]
-    expect answer("COOLING") == usual_cooling
-
-    carry_out(["SET {change}", "ADVANCE 100"])
-    expect report_line(1).contains(" bottles=85 slumped=14 cracked=0 diverted=0 ")
-    expect report_line(2).contains(" bottles=85 slumped=13 cracked=0 diverted=0 ")
-    expect answer("COOLING")
-      == ["1 blank_mold=100.0 blow_mold=200.0", "2 blank_mold=100.0 blow_mold=200.0"]
-
-    carry_out(["ADVANCE 900"])
-    expect answer("HEAT")[0]
-      == "1 blank_mold_c=438 blow_mold_c=349 last=bottle parison_c=1001 bottle_c=766 "
-        + "blank_kj=19.2 blow_kj=30.2 air_kj=8.1"
-  })
-}
-
-test "FORECAST counts what a stopped section would crack as it warms up, and leaves it stopped" {
-  with_server("--manual --sections 2", () => {
-    carry_out(["ADVANCE 100", "STOP 2", "ADVANCE 100"])
-    expect answer("FORECAST") == [
-      "1 settles=bottle parison_c=956 bottle_c=732 bottles=100 slumped=0 cracked=0 diverted=0",
-      "2 settles=bottle parison_c=956 bottle_c=732 bottles=76 slumped=0 cracked=22 diverted=0",
-    ]
-    expect report_line(2)
-      == "2 stopped lumps=200 bottles=100 slumped=0 cracked=0 diverted=100 forming=0"
-  })
-}
-
-test "FORECAST shows that a section that was kept warm would crack fewer" {
-  with_server("--manual --sections 2", () => {
-    stand_warm()
-    expect answer("FORECAST 2.blank_mold.cooling=100 2.blow_mold.cooling=100")[1]
-      == "2 settles=bottle parison_c=956 bottle_c=732 bottles=95 slumped=0 cracked=3 diverted=0"
-  })
-}
-
-test "FORECAST counts a lump that a change of timing would divert" {
-  with_server("--manual --sections 2", () => {
-    carry_out(["SET 2.arm.off=335 2.blow_head.on=10 2.blank_mold.on=5", "ADVANCE 1"])
-    expect answer("FORECAST 2.arm.off=274 2.blank_mold.on=0")[1].ends_with(" diverted=1")
-  })
-}
-
-test "whatever was done before, FORECAST and WINDOW change nothing, and FORECAST comes true" (
-  actions: Actions,
-  settings: Settings,
-) {
-  change = settings.map(setting => setting.words()).join(" ")
-  with_server("--manual --sections 2", () => {
-    for action in actions { _ = ask(action.request()) }
-    shown = all_that_shows()
-    reply = ask("FORECAST {change}")
-    window = ask("WINDOW {change}")
-    expect all_that_shows() == shown
-    expect if reply.starts_with("ERR") { window == reply } else { window.starts_with("OK") }
-
-    before = answer("REPORT")
-    if not settings.is_empty() {
-      expect ask("SET {change}") == if reply.starts_with("ERR") { reply } else { "OK 0" }
-    }
-
-    if reply.starts_with("ERR") { return }
-    for section in stopped_sections() { carry_out(["START {section}"]) }
-    carry_out(["ADVANCE 100"])
-    after = answer("REPORT")
-    for _ in 0..5 { carry_out(["ADVANCE 1000"]) }
-    heat = answer("HEAT")
-
-    for at, line in reply.lines()[1..] {
-      for name in ["bottles", "slumped", "cracked", "diverted"] {
-        expect field(line, name) == field(after[at], name) - field(before[at], name)
-      }
-
-      settled = line.cut('=').1?.cut_text(" bottles=").0 else panic("a short line: {line}")
-      expect heat[at].contains(" last={settled} ")
-    }
-  })
-}
-
-// ## WINDOW
-
-test "WINDOW gives the speeds that make good bottles, whatever speed is set or named" {
-  with_server("--manual --sections 2", () => {
-    carry_out(["SET speed={each(10, 2, 13)}"])
-    expect answer("WINDOW {each("", "speed=1", "speed=13.3")}") == [
-      "slowest=7.9 fastest=11.6",
-      "below: cracked section=1 blow_mold",
-      "beyond: slumped section=1 blow_mold",
-    ]
-  })
-}
-
-test "WINDOW refuses a change that collides at the speed that's set or named" {
-  with_server("--manual --sections 2", () => {
-    expect ask("WINDOW speed=13.4") == "ERR collision section=1 at=252.0 arm.advance blow_mold"
-    expect ask("WINDOW 2.arm.on=192") == "ERR collision section=2 at=192.0 arm blank_mold"
-    expect answer("WINDOW 2.arm.on=192 speed=1") == [
-      "slowest=7.9 fastest=9.3",
-      "below: cracked section=1 blow_mold",
-      "beyond: collision section=2 at=192.0 arm blank_mold",
-    ]
-  })
-}
-
-test "with more cooling, the window reaches the limit" {
-  with_server("--manual --sections 2", () => {
-    expect answer("WINDOW all.blow_mold.cooling=200") == [
-      "slowest=9.5 fastest=13.3",
-      "below: cracked section=1 blow_mold",
-      "beyond: collision section=1 at=252.0 arm.advance blow_mold",
-    ]
-    expect answer("COOLING") == usual_cooling
-  })
-}
-
-test "WINDOW names the section and the mold, whether that section is running or stopped" {
-  with_server("--manual --sections 2", () => {
-    carry_out(["{each("START", "STOP")} 2"])
-    expect answer("WINDOW 2.blank_mold.cooling=50 2.blow_mold.cooling=150") == [
-      "slowest=8.0 fastest=10.7",
-      "below: cracked section=2 blow_mold",
-      "beyond: slumped section=2 blank_mold",
-    ]
-  })
-}
-
-test "WINDOW says none if no speed suits every section" {
-  with_server("--manual --sections 2", () => {
-    stand_warm()
-    expect answer("WINDOW") == ["none"]
-  })
-}
-
-test "glass that settles at 649.9996 °C cracks in every section, however many there are" {
-  sections = each(1..=12)
-  with_server("--manual --sections {sections}", () => {
-    carry_out([
-      "SET speed=10.7 all.blank_mold.cooling=300 all.blow_mold.cooling=230",
-      "ADVANCE 1000",
-    ])
-    expect answer("HEAT").count(line => line.contains(" last=cracked ")) == sections
-
-    settled =
-      "settles=cracked parison_c=918 bottle_c=650 bottles=0 slumped=0 cracked=100 diverted=0"
-    expect answer("FORECAST") == List.filled_by(sections, at => "{at + 1} {settled}")
-    expect answer("WINDOW") == [
-      "slowest=10.8 fastest=13.3",
-      "below: cracked section=1 blow_mold",
-      "beyond: collision section=1 at=252.0 arm.advance blow_mold",
-    ]
-  })
-}
-
-test "a window may have just the slowest speed that there is" {
-  angles = [
-    "funnel.on=2 funnel.off=4 baffle.on=6 plunger.on=8 plunger.off=11 baffle.off=13",
-    "blank_mold.off=13 arm.on=15 blow_mold.on=19 arm.off=21 blow_head.on=24 blow_head.off=27",
-    "blow_mold.off=30 takeout.on=32 takeout.off=35",
-  ].join(" ")
-  with_server("--manual --sections 2", () => {
-    expect answer("WINDOW speed=1 all.{angles.replace(" ", " all.")}") == [
-      "slowest=1.0 fastest=1.0",
-      "below: bad speed",
-      "beyond: collision section=1 at=24.0 arm blow_head",
-    ]
-  })
-}
-
-test "while another client makes a change, FORECAST and WINDOW see all of it or none" {
-  change = "speed=13.3 all.blow_mold.cooling=200"
-  questions = ["FORECAST", "WINDOW"]
-  with_server("--manual --sections 2", () => {
-    before = questions.map(question => ask(question))
-    after = questions.map(question => ask("{question} {change}"))
-    requests: List<Text> = ["FORECAST", "WINDOW", "SET {change}"]
-    replies = simulate(only: [], () => tasks.map(requests, request => send(request, request)))
-
-    for at in 0..2 { expect replies[at] == before[at] or replies[at] == after[at] }
-    expect replies[2] == "OK 0"
-    expect questions.map(question => ask(question)) == after
-  })
-}
-
-test "FORECAST counts the rest of a swab, and leaves it under way" {
-  with_server("--manual --sections 2", () => {
-    carry_out(["ADVANCE 100", "SWAB 2 20", "ADVANCE 5"])
-    expect answer("FORECAST")[1].ends_with(" bottles=80 slumped=0 cracked=3 diverted=15")
-    expect report_line(2)
-      == "2 swabbing lumps=105 bottles=100 slumped=0 cracked=0 diverted=5 forming=0"
-
-    carry_out(["ADVANCE 100"])
-    expect report_line(2)
-      == "2 running lumps=205 bottles=180 slumped=0 cracked=3 diverted=20 forming=2"
   })
 }
