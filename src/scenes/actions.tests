@@ -2,15 +2,28 @@
 import ../heat { Mold, Percent }
 import ../section { Skips }
 
-pub type Pair = Int where 1 <= it <= 2
-pub type Gear = Int where 5 <= it <= 14
+pub type SectionNumber = Int where 1 <= it <= 2
 
-// Something that an engineer does to a machine with two sections. Some of these are refused.
-pub type Action = stop(Pair) | start(Pair) | swab(Pair, Skips) | advance(u8) | set(Setting)
+// In cycles a minute. These reach past both ends of the standard window, and past its limit of
+// 13.3.
+pub type WholeSpeed = Int where 5 <= it <= 14
 
-pub type Setting = speed(Gear) | cooling(Pair, Mold, Percent) | late_arm(Pair) | usual_arm(Pair)
-pub type Actions = List<Action> where it.size <= 12
+pub type Setting =
+  | speed(WholeSpeed)
+  | cooling(SectionNumber, Mold, Percent)
+  | late_arm(SectionNumber)
+  | usual_arm(SectionNumber)
+
+// Something that an engineer does. Some of these are refused.
+pub type Action =
+  | stop(SectionNumber)
+  | start(SectionNumber)
+  | swab(SectionNumber, Skips)
+  | advance(u8)
+  | set(Setting)
+
 pub type Settings = List<Setting> where it.size <= 4
+pub type Actions = List<Action> where it.size <= 12
 
 pub fn Setting.words(self) -> Text {
   match self {
