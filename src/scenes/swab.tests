@@ -93,42 +93,35 @@ test "a SWAB that's misused says how, with a bad section first, and swabs nothin
 
 // ## Swabs and stops
 
-test "a stopped section gets no glass until START, whatever is swabbed" {
-  swab = "SWAB 1 {each(2, 20)}"
-  (first, second, reply) = each(("STOP 1", swab, "ERR stopped section=1"), (swab, "STOP 1", "OK 0"))
+test "a stopped section can't be swabbed, and gets no glass until START" {
+  (section, other) = each((1, 2), (2, 1))
+  is_stopped_in_a_swab = each(false, true)
+  swab = "SWAB {section} {each(1, 2, 3, 5, 20)}"
   with_server("--manual --sections 2", () => {
-    carry_out([first])
-    expect ask(second) == reply
-    expect stopped_sections() == [1]
+    if is_stopped_in_a_swab { carry_out([swab]) }
+    carry_out(["STOP {section}"])
+    expect ask(swab) == "ERR stopped section={section}"
+    expect ask("SWAB {section} 0") == "ERR bad lumps"
+    expect ask("SWAB {section}") == "ERR usage SWAB section lumps"
+    expect stopped_sections() == [section]
 
-    carry_out(["ADVANCE 5"])
-    expect report_line(1) == "1 stopped lumps=5 bottles=0 slumped=0 cracked=0 diverted=5 forming=0"
+    carry_out(["SWAB {other} 1", "ADVANCE 5"])
+    expect report_line(section)
+      == "{section} stopped lumps=5 bottles=0 slumped=0 cracked=0 diverted=5 forming=0"
 
-    carry_out(["START 1", "ADVANCE 1"])
-    expect report_line(1) == "1 running lumps=6 bottles=0 slumped=0 cracked=0 diverted=5 forming=1"
+    carry_out(["START {section}", "ADVANCE 1"])
+    expect report_line(section)
+      == "{section} running lumps=6 bottles=0 slumped=0 cracked=0 diverted=5 forming=1"
   })
 }
 
-test "SWAB on a stopped section says so, and works again after START" {
+test "a section that refused a SWAB takes one after START" {
   with_server("--manual --sections 2", () => {
     carry_out(["STOP 1"])
     expect ask("SWAB 1 3") == "ERR stopped section=1"
-    expect ask("SWAB 1 0") == "ERR bad lumps"
-    expect ask("SWAB 1") == "ERR usage SWAB section lumps"
 
-    carry_out(["ADVANCE 5"])
-    expect report_line(1) == "1 stopped lumps=5 bottles=0 slumped=0 cracked=0 diverted=5 forming=0"
-
-    carry_out(["START 1", "SWAB 1 3", "ADVANCE 5"])
+    carry_out(["ADVANCE 5", "START 1", "SWAB 1 3", "ADVANCE 5"])
     expect report_line(1) == "1 running lumps=10 bottles=1 slumped=0 cracked=0 diverted=8 forming=1"
-  })
-}
-
-test "a section that was stopped during a swab can't be swabbed, though the others can" {
-  with_server("--manual --sections 2", () => {
-    carry_out(["SWAB 2 5", "STOP 2"])
-    expect ask("SWAB 2 1") == "ERR stopped section=2"
-    carry_out(["SWAB 1 1"])
   })
 }
 
