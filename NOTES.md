@@ -35,6 +35,8 @@
 - The blank mold can't start closing before 0°. The blank side's events and `arm.on` have to come
   before 360°, when the next lump arrives.
 - Only the end result of a change is checked. If it sets something twice, the later value wins.
+- A change is read from left to right, and is refused for the first thing in it that isn't valid,
+  ahead of any collision.
 - A stopped section's timing is still checked, and still counts toward the fastest speed.
 - Stopping a stopped section, or starting a running one that isn't being swabbed, succeeds and does
   nothing.
@@ -45,5 +47,6 @@
   another client changes the machine while FORECAST or WINDOW works, its answer leaves that out.
 - ADVANCE doesn't hold up the clock. If it brings in a new speed, the rest of the way to the next cut
   is turned at that speed.
+- A line isn't run unless its line feed arrives. One that isn't UTF-8 gets `ERR unknown`.
 - The connection is closed after 30 minutes of silence, or if a line takes over 30 seconds to
   arrive. A blank line breaks the silence.

@@ -1,7 +1,7 @@
 // Runs the real main on a simulated network and clock. Most of the tests that do so, which are
 // called scenes, are in scenes/.
-import server/scenarios { checkpoint, send_sigterm }
-import ./scenes/engineer { ask }
+import server/scenarios { checkpoint, close, send_sigterm, start }
+import ./scenes/engineer { all_that_shows, ask, carry_out }
 
 with scenarios
 
@@ -18,5 +18,18 @@ test "a shutdown doesn't wait for an idle client, or for the next cut" {
     send_sigterm()
     expect since.exit_codes() == [0]
     expect checkpoint().at - since.at < 1000
+  })
+}
+
+test "a restart forgets stops and swabs, along with the settings" {
+  with_server("--manual --sections 2", () => {
+    fresh = all_that_shows()
+    carry_out(["SET speed=11 1.arm.on=205 2.blow_mold.cooling=150", "STOP 1", "SWAB 2 20"])
+    carry_out(["ADVANCE 3"])
+    close("engineer")
+    send_sigterm()
+
+    start(["--listen", "127.0.0.1:8090", "--manual", "--sections", "2"])
+    expect all_that_shows() == fresh
   })
 }

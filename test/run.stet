@@ -55,6 +55,17 @@ fn check_clock(port: net.Port) {
   if lumps_cut(port) == 0 { panic("the machine isn't running") }
 }
 
+// A client sends a request with no line feed, and closes its side.
+fn check_unfinished_line(port: net.Port) {
+  socket = net.connect("127.0.0.1", port)
+  if Net.write(socket, "SET speed=1") is not :sent { panic("the request wasn't sent") }
+  Net.shutdown(socket)
+
+  var reply = List<u8>()
+  if Net.read(socket, edit reply, 1_000) is not :closed { panic("an unfinished line got a reply") }
+  if not ask(port, "STATUS")[0].contains(" set_speed=10.0 ") { panic("an unfinished line was run") }
+}
+
 // Two clients ask without a pause, while the machine runs at its first speed.
 fn check_forecasts(port: net.Port) {
   requests = ["FORECAST", "WINDOW"].map(command => largest_change(port, command))
@@ -103,6 +114,7 @@ fn main() {
   if Exec.stream(server, :output)?.next() is none { panic("the server didn't start") }
 
   check_clock(port)
+  check_unfinished_line(port)
   check_forecasts(port)
   check_load(port)
 

@@ -114,6 +114,14 @@ test "CLEARANCES lists each margin, with the tightest first" {
   })
 }
 
+test "CLEARANCES goes by the speed that's set, even before the machine has reached it" {
+  with_server("--manual --sections 2", () => {
+    carry_out(["SET speed=11"])
+    expect answer("STATUS")[0].starts_with("speed=10.0 ")
+    expect answer("CLEARANCES 1").has("arm blank_mold margin_ms=83")
+  })
+}
+
 test "LIMIT gives a speed that can be set, and why the next one can't" {
   with_server("--manual", () => {
     expect ask("LIMIT")
@@ -122,6 +130,16 @@ test "LIMIT gives a speed that can be set, and why the next one can't" {
     carry_out(["SET 4.arm.on=196"])
     reason = "collision section=4 at=196.0 arm blank_mold"
     expect ask("LIMIT") == "OK 2\nfastest=12.0\nbeyond: {reason}"
+    expect ask("SET speed=12.1") == "ERR {reason}"
+    carry_out(["SET speed=12"])
+  })
+}
+
+test "a stopped section's timing still counts toward LIMIT" {
+  with_server("--manual --sections 2", () => {
+    carry_out(["STOP 2", "SET 2.arm.on=196"])
+    reason = "collision section=2 at=196.0 arm blank_mold"
+    expect answer("LIMIT") == ["fastest=12.0", "beyond: {reason}"]
     expect ask("SET speed=12.1") == "ERR {reason}"
     carry_out(["SET speed=12"])
   })

@@ -1,5 +1,5 @@
 // How requests are read: their words, their values, and the lines that they come in.
-import server/scenarios { write_bytes }
+import server/scenarios { close, wait, write_bytes }
 import ../main { with_server }
 import ./engineer { answer, ask, carry_out, report_line, stopped_sections, usual_cooling }
 
@@ -42,6 +42,16 @@ test "a value may begin with its point, or end in zeros" {
   })
 }
 
+test "a change is refused for the first thing in it that's bad, ahead of any collision" {
+  with_server("--manual --sections 2", () => {
+    expect ask("SET speed=0 3.arm.on=200") == "ERR bad speed"
+    expect ask("SET 3.arm.on=200 speed=0") == "ERR bad section"
+    expect ask("SET 3.leg.on=400") == "ERR bad section"
+    expect ask("SET 1.leg.on=400") == "ERR bad setting"
+    expect ask("SET 1.arm.on=190 speed=0") == "ERR bad speed"
+  })
+}
+
 // ## Lines
 
 test "a line that isn't a command closes the connection, and the lines after it aren't run" {
@@ -57,6 +67,35 @@ test "a line that's too long closes the connection" {
     reply = write_bytes("stranger", "MECHANISMS{" ".repeat(9_000)}\n", 1s)
     expect reply.bytes() == "ERR too_long\n"
     expect reply.is_closed()
+  })
+}
+
+test "a line of 8,192 bytes is run, and one of 8,193 isn't" {
+  with_server("--manual --sections 2", () => {
+    carry_out(["STOP 1".pad_end(8_192)])
+    reply = write_bytes("stranger", "STOP 2".pad_end(8_193) + "\n", 1s)
+    expect reply.bytes() == "ERR too_long\n"
+    expect reply.is_closed()
+    expect report_line(1).starts_with("1 stopped ") and report_line(2).starts_with("2 running ")
+  })
+}
+
+test "a line that isn't UTF-8 closes the connection, even if it begins as a command" {
+  with_server("--manual --sections 2", () => {
+    reply = write_bytes("stranger", concat(["STOP 1 ", [0xFF], "\nSTOP 2\n"]), 1s)
+    expect reply.bytes() == "ERR unknown\n"
+    expect reply.is_closed()
+    expect report_line(1).starts_with("1 running ") and report_line(2).starts_with("2 running ")
+  })
+}
+
+// A scene can't close just one side of a connection, so test/run.stet tries that.
+test "a line that the client leaves without its line feed isn't run" {
+  with_server("--manual --sections 2", () => {
+    expect write_bytes("leaver", "SET speed=1", 1s).bytes().is_empty()
+    close("leaver")
+    wait(1s)
+    expect ask("STATUS").contains(" set_speed=10.0 ")
   })
 }
 

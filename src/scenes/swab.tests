@@ -30,6 +30,18 @@ test "SWAB diverts a section's next lumps, and then it takes glass again by itse
   })
 }
 
+test "a section may still hold glass for as long as it shows as swabbing" {
+  with_server("--manual --sections 2", () => {
+    carry_out(["ADVANCE 100", "SWAB 1 1"])
+    expect report_line(1)
+      == "1 swabbing lumps=100 bottles=99 slumped=0 cracked=0 diverted=0 forming=1"
+
+    carry_out(["ADVANCE 1"])
+    expect report_line(1)
+      == "1 running lumps=101 bottles=100 slumped=0 cracked=0 diverted=1 forming=0"
+  })
+}
+
 test "a swab ends by the clock too" {
   with_server("--sections 2", () => {
     carry_out(["SWAB 1 3"])
@@ -38,6 +50,14 @@ test "a swab ends by the clock too" {
 
     wait(8s)
     expect report_line(1) == "1 running lumps=4 bottles=0 slumped=0 cracked=0 diverted=3 forming=1"
+  })
+}
+
+test "ADVANCE uses up a swab, even when the machine runs by the clock" {
+  with_server("--sections 2", () => {
+    carry_out(["SWAB 1 20", "ADVANCE 21"])  // The clock's first cut isn't until 3 s.
+    expect report_line(1)
+      == "1 running lumps=21 bottles=0 slumped=0 cracked=0 diverted=20 forming=1"
   })
 }
 
