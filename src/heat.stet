@@ -14,53 +14,51 @@ const mold_capacity = 2_500.0
 
 // In watts for each degree of difference.
 const glass_to_air = 3.0
-const glass_to_blank_mold = 24.0
-const glass_to_blow_mold = 40.0
 const mold_to_air = 10.5  // with its cooling at 100%
 
-// The glass has to leave each mold stiff enough to keep its shape, but not so chilled that it
-// cracks.
-data Window { coldest: F64, hottest: F64 }
+// `conductance` is the watts that a mold draws from the glass for each degree of difference. The
+// glass has to leave it between `coldest` and `hottest`: stiff enough to keep its shape, but not so
+// chilled that it cracks.
+pub table Mold | conductance: F64 | coldest: F64 | hottest: F64 {
+  blank_mold   | 24.0             | 880.0        | 1_010.0
+  blow_mold    | 40.0             | 650.0        | 780.0
+}
 
-const parison_window: Window = Window { coldest: 880.0, hottest: 1_010.0 }
-const bottle_window: Window = Window { coldest: 650.0, hottest: 780.0 }
+// Whatever is kept for each of a section's two molds.
+pub data PerMold<T> { blank_mold: T, blow_mold: T }
 
-pub type Outcome = bottle | slumped | cracked
-
-// What's drawing heat from the glass.
-pub type Contact = air | blank_mold | blow_mold
-
-pub type Mold = blank_mold | blow_mold
-
-// A percentage of the usual rate at which a mold loses heat to the air.
-pub type Percent = Tenths where 20 <= it <= 300
-
-pub data Cooling { blank_mold: Percent = 100, blow_mold: Percent = 100 }
-
-pub fn Cooling.percent(self, mold: Mold) -> Percent {
+pub fn PerMold.of(self, mold: Mold) -> edit T {
   match mold {
     :blank_mold => @blank_mold
     :blow_mold => @blow_mold
   }
 }
 
-pub fn Cooling.set(edit self, mold: Mold, percent: Percent) {
-  match mold {
-    :blank_mold => @blank_mold = percent
-    :blow_mold => @blow_mold = percent
-  }
+pub fn both_molds<T: Plain>(value: T) -> PerMold<T> {
+  PerMold { blank_mold: value, blow_mold: value }
 }
 
+pub type Outcome = bottle | slumped | cracked
+
+// What's drawing heat from the glass.
+pub type Contact = air | mold(Mold)
+
+// A percentage of the usual rate at which a mold loses heat to the air.
+pub type Percent = Tenths where 20 <= it <= 300
+
+pub type Cooling = PerMold<Percent>
+
+pub const standard_cooling: Cooling = both_molds(100)
+
 pub data Molds {
-  blank_celsius: F64 = preheated_celsius,
-  blow_celsius: F64 = preheated_celsius,
-  cooling: Cooling = Cooling {},
+  celsius: PerMold<F64> = both_molds(preheated_celsius),
+  cooling: Cooling = standard_cooling,
 }
 
 // Cools a mold that no glass is pressed or blown against.
 pub fn Molds.cool_idle(edit self, mold: Mold, seconds: F64) {
-  share = share_lost(cooling_rate(@cooling.percent(mold)), seconds)
-  edit celsius = if mold is :blank_mold { @blank_celsius } else { @blow_celsius }
+  share = share_lost(cooling_rate(@cooling.of(mold)), seconds)
+  edit celsius = @celsius.of(mold)
   celsius -= (celsius - air_celsius) * share
 }
 
@@ -73,8 +71,7 @@ pub data Glass {
   celsius: F64 = cut_celsius,
   parison_celsius: F64 = cut_celsius,  // when it last touched the blank mold
   air_joules: F64 = 0.0,
-  blank_joules: F64 = 0.0,
-  blow_joules: F64 = 0.0,
+  mold_joules: PerMold<F64> = both_molds(0.0),
 }
 
 // This also covers what the air draws from the mold that the glass touches, but not from the other.
@@ -85,23 +82,16 @@ pub fn Glass.cool(edit self, contact: Contact, seconds: F64, edit molds: Molds) 
       @celsius -= drop
       @air_joules += drop * glass_capacity
     }
-    :blank_mold => {
-      @blank_joules += exchange(
+    :mold(mold) => {
+      @mold_joules.of(mold) += exchange(
         edit @celsius,
-        edit molds.blank_celsius,
-        glass_to_blank_mold,
-        molds.cooling.blank_mold,
+        edit molds.celsius.of(mold),
+        mold.conductance,
+        molds.cooling.of(mold),
         seconds,
       )
-      @parison_celsius = @celsius
+      if mold is :blank_mold { @parison_celsius = @celsius }
     }
-    :blow_mold => @blow_joules += exchange(
-      edit @celsius,
-      edit molds.blow_celsius,
-      glass_to_blow_mold,
-      molds.cooling.blow_mold,
-      seconds,
-    )
   }
 }
 
@@ -149,7 +139,7 @@ fn share_lost(rate_per_second: F64, seconds: F64) -> F64 {
 // What glass that has left the blow mold has become. The first harm done to it is the one that
 // counts.
 pub fn Glass.outcome(self) -> Outcome {
-  // **Rejects.** These are README.md's figures, written out so that a slip in a window is noticed.
+  // **Rejects.** These are README.md's figures, written out so that a slip in Mold is noticed.
   claim (result == :slumped)
     == (@parison_celsius > 1_010.0 or (not (@parison_celsius < 880.0) and @celsius > 780.0))
   claim (result == :cracked)
@@ -162,19 +152,18 @@ pub fn Glass.outcome(self) -> Outcome {
 pub data Harm { outcome: Outcome, mold: Mold }
 
 pub fn Glass.harm(self) -> Harm? {
-  // The blank mold comes first, so it's named whenever the parison was out of its window.
+  // The blank mold comes first, so it's named whenever the parison was too hot or too cold.
   claim if result is some(harm) {
     harm.outcome != :bottle
       and (harm.mold == :blank_mold) == (@parison_celsius < 880.0 or @parison_celsius > 1_010.0)
   }
 
-  if parison_window.defect(@parison_celsius) is some(outcome) {
-    return Harm { outcome, mold: :blank_mold }
-  }
-
-  Harm { outcome: try bottle_window.defect(@celsius), mold: :blow_mold }
+  Mold.blank_mold.harm(@parison_celsius) else Mold.blow_mold.harm(@celsius)
 }
 
-fn Window.defect(self, celsius: F64) -> Outcome? {
-  if celsius > @hottest { :slumped } else if celsius < @coldest { :cracked } else { none }
+// What's wrong with glass that leaves this mold at a temperature.
+fn Mold.harm(self, celsius: F64) -> Harm? {
+  if celsius > @hottest { return Harm { outcome: :slumped, mold: self } }
+  if celsius < @coldest { return Harm { outcome: :cracked, mold: self } }
+  none
 }

@@ -27,59 +27,59 @@ test "a harm names the first mold that the glass left too hot or too cold" {
 
 test "glass that's left in a mold cools with it, until both are as cold as the air" {
   var glass = Glass {}, molds = Molds {}
-  glass.cool(:blank_mold, 120.0, edit molds)
-  expect 30.0 < molds.blank_celsius < glass.celsius < molds.blank_celsius + 10.0
+  glass.cool(:mold(:blank_mold), 120.0, edit molds)
+  expect 30.0 < molds.celsius.blank_mold < glass.celsius < molds.celsius.blank_mold + 10.0
 
-  glass.cool(:blank_mold, 7_200.0, edit molds)
-  expect is_near(glass.celsius, 30.0) and is_near(molds.blank_celsius, 30.0)
-  expect molds.blow_celsius == 450.0
+  glass.cool(:mold(:blank_mold), 7_200.0, edit molds)
+  expect is_near(glass.celsius, 30.0) and is_near(molds.celsius.blank_mold, 30.0)
+  expect molds.celsius.blow_mold == 450.0
 }
 
 test "an idle mold cools to the air" {
   var molds = Molds {}
   molds.cool_idle(:blow_mold, 7_200.0)
-  expect is_near(molds.blow_celsius, 30.0) and molds.blank_celsius == 450.0
+  expect is_near(molds.celsius.blow_mold, 30.0) and molds.celsius.blank_mold == 450.0
 }
 
 test "an idle mold with twice the cooling cools in half the time" (ms: u16) {
-  var molds = Molds { cooling: Cooling { blow_mold: 200 } }
+  var molds = Molds { cooling: Cooling { blank_mold: 100, blow_mold: 200 } }
   molds.cool_idle(:blank_mold, seconds_in(ms) * 2.0)
   molds.cool_idle(:blow_mold, seconds_in(ms))
-  expect is_near(molds.blank_celsius, molds.blow_celsius)
+  expect is_near(molds.celsius.blank_mold, molds.celsius.blow_mold)
 }
 
 test "all the heat that the glass loses is drawn by something" (
   steps: List<(Contact, u16)>,
   cooling: Cooling,
 ) {
-  var glass = Glass {}, molds = Molds { cooling }, blank_to_air = 0.0, blow_to_air = 0.0
+  var glass = Glass {}, molds = Molds { cooling }, to_air = both_molds(0.0)
   for (contact, ms) in steps {
     seconds = seconds_in(ms)
-    if contact is :blank_mold {
-      blank_to_air += joules_to_air(glass, molds, contact, seconds)
+    if contact is :mold(mold) {
+      to_air.of(mold) += joules_to_air(glass, molds, mold, seconds)
     }
 
-    if contact is :blow_mold { blow_to_air += joules_to_air(glass, molds, contact, seconds) }
     glass.cool(contact, seconds, edit molds)
   }
 
-  drawn = glass.air_joules + glass.blank_joules + glass.blow_joules
+  drawn = glass.air_joules + glass.mold_joules.blank_mold + glass.mold_joules.blow_mold
   expect is_near(drawn, (1_150.0 - glass.celsius) * 150.0)
-  expect is_near(glass.blank_joules, (molds.blank_celsius - 450.0) * 2_500.0 + blank_to_air)
-  expect is_near(glass.blow_joules, (molds.blow_celsius - 450.0) * 2_500.0 + blow_to_air)
+  for mold in Mold.all {
+    kept = (molds.celsius.of(mold) - 450.0) * 2_500.0
+    expect is_near(glass.mold_joules.of(mold), kept + to_air.of(mold))
+  }
 }
 
 // What a mold passes on to the air during a contact, added up by Simpson's rule.
-fn joules_to_air(take glass: Glass, take molds: Molds, contact: Contact, seconds: F64) -> F64 {
+fn joules_to_air(take glass: Glass, take molds: Molds, mold: Mold, seconds: F64) -> F64 {
   slices = 1_000
-  percent = if contact is :blank_mold { molds.cooling.blank_mold } else { molds.cooling.blow_mold }
-  watts_a_degree = 10.5 * F64(percent.units) / 1_000.0
+  watts_a_degree = 10.5 * F64(molds.cooling.of(mold).units) / 1_000.0
   var joules = 0.0
   for at in 0..=slices {
     weight = if at == 0 or at == slices { 1.0 } else if at % 2 == 1 { 4.0 } else { 2.0 }
-    celsius = if contact is :blank_mold { molds.blank_celsius } else { molds.blow_celsius }
+    celsius = molds.celsius.of(mold)
     joules += watts_a_degree * (celsius - 30.0) * weight / 3.0 * seconds / F64(slices)
-    glass.cool(contact, seconds / F64(slices), edit molds)
+    glass.cool(:mold(mold), seconds / F64(slices), edit molds)
   }
 
   joules
@@ -97,6 +97,6 @@ test "a contact draws the same heat however it's cut up" (
   for ms in [a, b] { split.cool(contact, seconds_in(ms), edit split_molds) }
 
   expect is_near(whole.celsius, split.celsius)
-  expect is_near(whole_molds.blank_celsius, split_molds.blank_celsius)
-  expect is_near(whole_molds.blow_celsius, split_molds.blow_celsius)
+  expect is_near(whole_molds.celsius.blank_mold, split_molds.celsius.blank_mold)
+  expect is_near(whole_molds.celsius.blow_mold, split_molds.celsius.blow_mold)
 }

@@ -42,9 +42,9 @@ pub fn Pass.stages(self) -> [Stage; 4] {
   formed = @caught_at + @timing.position(off(:blow_mold))
   [
     Stage { contact: :air, start: @caught_at, end: pressed },
-    Stage { contact: :blank_mold, start: pressed, end: released },
+    Stage { contact: :mold(:blank_mold), start: pressed, end: released },
     Stage { contact: :air, start: released, end: blown },
-    Stage { contact: :blow_mold, start: blown, end: formed },
+    Stage { contact: :mold(:blow_mold), start: blown, end: formed },
   ]
 }
 

@@ -71,8 +71,9 @@ fn counts(sections: [Section]) -> Text {
 pub fn temperatures(sections: [Section]) -> List<Text> {
   var lines = List<Text>()
   for at, section in sections {
-    blank = section.molds.blank_celsius.to_fixed(0)
-    var line = "{at + 1} blank_mold_c={blank} blow_mold_c={section.molds.blow_celsius.to_fixed(0)}"
+    blank = section.molds.celsius.blank_mold.to_fixed(0)
+    var line =
+      "{at + 1} blank_mold_c={blank} blow_mold_c={section.molds.celsius.blow_mold.to_fixed(0)}"
     if section.last_formed is some(glass) { line.add(" {heat_drawn(glass)}") }
     lines.push(line)
   }
@@ -84,8 +85,8 @@ fn heat_drawn(glass: Glass) -> Text {
   [
     "last={glass.outcome().name}",
     glass_temperatures(glass),
-    "blank_kj={kilojoules(glass.blank_joules)}",
-    "blow_kj={kilojoules(glass.blow_joules)}",
+    "blank_kj={kilojoules(glass.mold_joules.blank_mold)}",
+    "blow_kj={kilojoules(glass.mold_joules.blow_mold)}",
     "air_kj={kilojoules(glass.air_joules)}",
   ].join(" ")
 }

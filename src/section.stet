@@ -1,6 +1,6 @@
 // One section at work: the lumps that it holds, and what became of the others.
 import ./cycle { Position, Speed, ticks_per_cycle }
-import ./heat { Cooling, Glass, Molds, Outcome }
+import ./heat { Cooling, Glass, Mold, Molds, Outcome, both_molds }
 import ./pass { Pass, are_apart }
 import ./timing { Timing }
 
@@ -288,30 +288,24 @@ fn Section.draw_heat(edit self, from: Position, to: Position, speed: Speed) {
     and every at, lump in old @lumps { @lumps[at].pass == lump.pass }
 
   // How far each mold has been worked out. Lumps come to a mold oldest first, and never together.
-  var blank_at = from, blow_at = from
+  var cooled_to = both_molds(from)
   for edit lump in @lumps {
     for stage in lump.pass.stages() {
       if stage.end <= from or to <= stage.start { continue }
       start: Position = max(stage.start, from)
       end: Position = min(stage.end, to)
-      match stage.contact {
-        :air => {}
-        :blank_mold => {
-          @molds.cool_idle(:blank_mold, seconds_between(blank_at, start, speed))
-          blank_at = end
-        }
-        :blow_mold => {
-          @molds.cool_idle(:blow_mold, seconds_between(blow_at, start, speed))
-          blow_at = end
-        }
+      if stage.contact is :mold(mold) {
+        @molds.cool_idle(mold, seconds_between(cooled_to.of(mold), start, speed))
+        cooled_to.of(mold) = end
       }
 
       lump.glass.cool(stage.contact, seconds_between(start, end, speed), edit @molds)
     }
   }
 
-  @molds.cool_idle(:blank_mold, seconds_between(blank_at, to, speed))
-  @molds.cool_idle(:blow_mold, seconds_between(blow_at, to, speed))
+  for mold in Mold.all {
+    @molds.cool_idle(mold, seconds_between(cooled_to.of(mold), to, speed))
+  }
 }
 
 fn seconds_between(from: Position, to: Position, speed: Speed) -> F64 {

@@ -136,7 +136,7 @@ fn temperatures(turns: [Turn], cuts: Cuts) -> List<F64> {
       section.run(from, start + ticks_per_cycle * (cut + 1) / cuts, turn.speed)
     }
 
-    found.append([section.molds.blank_celsius, section.molds.blow_celsius])
+    found.append([section.molds.celsius.blank_mold, section.molds.celsius.blow_mold])
     if section.last_formed is some(glass) { found.append([glass.parison_celsius, glass.celsius]) }
   }
 

@@ -3,29 +3,31 @@
 // A mold can take hundreds of cycles to settle, so this doesn't run them. It solves for the
 // temperatures that a cycle leaves as it found them.
 import ./cycle { Speed, seconds_for, ticks_per_cycle }
-import ./heat { Contact, Glass, Molds }
+import ./heat { Contact, Cooling, Glass, Mold, Molds, PerMold, both_molds }
 import ./pass { Pass }
 import ./setup { Setup }
 import ./timing { Timing }
 
 // What happens in each cycle: the seconds that one lump spends in each stage, and that each mold
 // then stands empty until the next.
-data Routine { stages: List<(Contact, F64)>, blank_idle: F64, blow_idle: F64 }
+data Routine { stages: List<(Contact, F64)>, idle: PerMold<F64> }
 
 pub fn settled_glass(setup: Setup, section: Size) -> Glass {
-  routine = routine_of(setup.timings[section], setup.speed)
+  routine_of(setup.timings[section], setup.speed).settle(setup.coolings[section])
+}
 
-  // The blow mold has no effect on the blank mold, so that one is settled first.
-  var molds = Molds { cooling: setup.coolings[section] }
-  molds.blank_celsius = unchanged_by(blank_celsius => {
-    routine.form(Molds { ..molds, blank_celsius }).molds.blank_celsius
-  })
+fn Routine.settle(self, cooling: Cooling) -> Glass {
+  // The blow mold has no effect on the blank mold, which comes first and so is settled first.
+  var molds = Molds { cooling }
+  for mold in Mold.all {
+    molds.celsius.of(mold) = unchanged_by(celsius => {
+      var trial = molds
+      trial.celsius.of(mold) = celsius
+      @form(trial).molds.celsius.of(mold)
+    })
+  }
 
-  molds.blow_celsius = unchanged_by(blow_celsius => {
-    routine.form(Molds { ..molds, blow_celsius }).molds.blow_celsius
-  })
-
-  routine.form(molds).glass
+  @form(molds).glass
 }
 
 // **A section's heat is its own.** What it settles to doesn't depend on its number, on how many
@@ -53,17 +55,21 @@ data Formed { glass: Glass, molds: Molds }
 fn Routine.form(self, take molds: Molds) -> Formed {
   var glass = Glass {}
   for (contact, seconds) in @stages { glass.cool(contact, seconds, edit molds) }
-  molds.cool_idle(:blank_mold, @blank_idle)
-  molds.cool_idle(:blow_mold, @blow_idle)
+  for mold in Mold.all { molds.cool_idle(mold, @idle.of(mold)) }
   Formed { glass, molds }
 }
 
 fn routine_of(timing: Timing, speed: Speed) -> Routine {
   stages = Pass { caught_at: 0, timing, top_speed: speed }.stages()
-  [_, in_blank, _, in_blow] = stages
+  var idle = both_molds(0.0)
+  for stage in stages {
+    if stage.contact is :mold(mold) {
+      idle.of(mold) = seconds_for(Int(stage.start + ticks_per_cycle - stage.end), speed)
+    }
+  }
+
   Routine {
     stages: stages.map(stage => (stage.contact, seconds_for(Int(stage.end - stage.start), speed))),
-    blank_idle: seconds_for(Int(in_blank.start + ticks_per_cycle - in_blank.end), speed),
-    blow_idle: seconds_for(Int(in_blow.start + ticks_per_cycle - in_blow.end), speed),
+    idle,
   }
 }

@@ -1,6 +1,6 @@
 // What the engineers have set: the speed, and each section's timing and cooling.
 import ./cycle { Angle, Speed, Tenths }
-import ./heat { Cooling, Mold, Percent }
+import ./heat { Cooling, Mold, Percent, standard_cooling }
 import ./timing { Event, Fault, Timing }
 
 const max_sections = 12
@@ -23,7 +23,7 @@ pub fn Setup.new(sections: SectionCount) -> Setup {
   Setup {
     speed: standard_speed,
     timings: List.filled(sections, timing.standard),
-    coolings: List.filled(sections, Cooling {}),
+    coolings: List.filled(sections, standard_cooling),
   }
 }
 
@@ -205,7 +205,7 @@ fn edited_cooling(before: Cooling, section: Size, edits: [Edit]) -> Cooling {
   var edited = before
   for each_edit in edits {
     :cooling(scope, mold, percent) = each_edit else continue
-    if scope.covers(section) { edited.set(mold, percent) }
+    if scope.covers(section) { edited.of(mold) = percent }
   }
 
   edited

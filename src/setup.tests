@@ -22,9 +22,9 @@ test "a cooling reaches just the molds that it names, and a later one wins" {
     :cooling(:section(1), :blank_mold, 50),
   ])
   expect setup.coolings == [
-    Cooling { blow_mold: 150 },
+    Cooling { blank_mold: 100, blow_mold: 150 },
     Cooling { blank_mold: 50, blow_mold: 150 },
-    Cooling { blow_mold: 300 },
+    Cooling { blank_mold: 100, blow_mold: 300 },
   ]
 }
 
