@@ -78,8 +78,9 @@ spec fn swabbed_get_nothing(before: [Section], after: [Section]) -> Bool {
   }
 }
 
-spec fn are_steady(sections: [Section], timings: [Timing]) -> Bool {
-  sections.size == timings.size and every at, section in sections { section.is_steady(timings[at]) }
+spec fn hold_only_set_timings(sections: [Section], timings: [Timing]) -> Bool {
+  sections.size == timings.size
+    and every at, section in sections { section.holds_only_timing(timings[at]) }
 }
 
 pub fn Machine.new(sections: SectionCount) -> Machine {
@@ -157,15 +158,9 @@ pub fn position_of(cut: Int, sections: SectionCount) -> Position {
   i128(cut) * ticks_per_cycle / sections
 }
 
-proof fn turns_repeat(cuts: Int, sections: SectionCount) {
-  require 0 <= cuts < Int.max_value()
-
-  claim position_of(cuts + 1, sections) > position_of(cuts, sections)
-  claim position_of(cuts + 1, sections) % ticks_per_cycle
-    == position_of(cuts % sections + 1, sections) % ticks_per_cycle
-}
-
-// Turns to the next cut, and offers that lump to the section whose turn it is.
+// Turns to the next cut. Every section works on its glass along the way. Then the one whose turn it
+// is takes up its cooling and is offered the lump, and the machine goes as near to the set speed as
+// its lumps allow.
 pub fn Machine.step(edit self) {
   require @cuts < Int.max_value()
 
@@ -174,105 +169,43 @@ pub fn Machine.step(edit self) {
 
   claim @cuts == old @cuts + 1
 
-  // **Taking turns.** Only the section whose turn it is gets the lump, with its own timing. It
-  // catches it unless it's stopped or being swabbed, or a lump that it still holds is in the way.
-  spec whose_turn = old @cuts % old @sections.size
-  spec cut = Pass {
-    caught_at: position_of(old @cuts + 1, old @sections.size),
-    timing: (old @setup.timings)[whose_turn],
-    top_speed: old @setup.speed,
-  }
-
-  spec is_caught = (old @sections)[whose_turn].has_room_for(cut)
-  claim every at, section in old @sections {
-    @sections[at].tally.offered == section.tally.offered + Int(at == whose_turn)
-      and @sections[at].received() == section.received() + Int(at == whose_turn and is_caught)
-  }
-
-  claim if is_caught { @sections[whose_turn].holds(cut) }
-
-  // **Cooling** starts at the section's own turn, whether or not it catches the lump.
-  claim every at, section in old @sections {
-    @sections[at].molds.cooling
-      == if at == whose_turn { @setup.coolings[at] } else { section.molds.cooling }
-  }
-
-  // Every other lump stays where it was, with the timing that it had, until its pass is over.
-  claim every at, section in old @sections {
-    every lump in section.lumps {
-      lump.pass.is_over(cut.caught_at) or @sections[at].holds(lump.pass)
-    }
-  }
-
-  // No section gains any other lump.
-  claim every at, section in old @sections {
-    every held: Pass {
-      if @sections[at].holds(held) {
-        section.holds(held) or (at == whose_turn and held.is_for_same_lump(cut))
-      }
-    }
-  }
-
-  // **Rejects.** A lump that's finished counts under its own outcome, in the section that held it.
-  claim every at, section in old @sections {
-    @sections[at].has_judged(
-      section,
-      position_of(old @cuts, @sections.size),
-      cut.caught_at,
-      old @speed,
-    )
-  }
-
-  // A lower speed starts at once, and while a higher one waits, the machine doesn't slow down.
-  claim min(old @speed, @setup.speed) <= @speed <= @setup.speed
-
-  // **Steady running.** Only a lump with an older timing can divert another, or delay a new speed.
-  spec taker = (old @sections)[whose_turn]
-  claim if taker.state == :running and taker.is_steady(cut.timing) { is_caught }
-  spec is_steady = are_steady(old @sections, old @setup.timings)
-  claim if is_steady { @speed == @setup.speed }
-
-  last_cut = position_of(@cuts, @sections.size)
-  position = position_of(@cuts + 1, @sections.size)
+  // These rules are spelled out under "What a cut has to do", below.
+  claim offers_in_turn(old self, self)
+  claim catches_if_there_is_room(old self, self)
+  claim starts_cooling_in_turn(old self, self)
+  claim keeps_lumps(old self, self)
+  claim gains_no_other_lump(old self, self)
+  claim judges_finished_lumps(old self, self)
+  claim heads_for_set_speed(old self, self)
+  claim only_diverts_for_older_timing(old self)
+  claim only_waits_for_older_timing(old self, self)
 
   // No section's count can overflow before the count of cuts does.
-  prove (old @sections)[whose_turn].tally.offered <= @cuts
-  run_sections(edit @sections, last_cut, position, @speed)
+  prove @sections[@whose_turn()].tally.offered <= @cuts
+  proof next_lump_comes_a_cycle_later(self)
 
+  from = position_of(@cuts, @sections.size)
+  to = position_of(@cuts + 1, @sections.size)
   turn = @cuts % @sections.size
+  new_pass = Pass { caught_at: to, timing: @setup.timings[turn], top_speed: @setup.speed }
 
-  // This section's other lumps were caught whole cycles ago.
-  proof turns_repeat(@cuts, @sections.size)
-  prove every at, section in @sections { section.catches_at(position_of(at + 1, @sections.size)) }
-  prove every lump in @sections[turn].lumps { lump.pass.caught_at <= last_cut }
-
-  @cuts += 1
+  run_sections(edit @sections, from, to, @speed)
   @sections[turn].set_cooling(@setup.coolings[turn])
-  @sections[turn].offer(Pass {
-    caught_at: position,
-    timing: @setup.timings[turn],
-    top_speed: @setup.speed,
-  })
-
-  // Whatever speed the lumps allowed, they still do.
-  spec slowest: Speed = min(@speed, @setup.speed)
-  prove every section in @sections { section.allows(slowest) }
-  prove if is_steady { are_steady(@sections, @setup.timings) }
+  @sections[turn].offer(new_pass)
   speed_up_sections(edit @sections, @setup.speed)
-  prove every section in @sections { section.allows(slowest) }
-
-  // Two cycles after the speed was set, none of the lumps from before then is left.
-  spec set_at = position_of(@speed_set_at, @sections.size)
-  prove every section in @sections {
-    section.holds_only_recent(position) and section.allows_after(set_at, @setup.speed)
-  }
-
-  prove if @cuts >= @speed_set_at + 2 * @sections.size { position >= set_at + 2 * ticks_per_cycle }
-  prove if @cuts >= @speed_set_at + 2 * @sections.size {
-    every section in @sections { section.allows(@setup.speed) }
-  }
-
   @speed = allowed_speed(@sections, @setup.speed)
+  @cuts += 1
+
+  // The rest proves the new speed. Whatever speed the lumps allowed, they still do.
+  spec set_at = position_of(@speed_set_at, @sections.size)
+  prove every section in @sections { section.allows(min(old @speed, @setup.speed)) }
+  prove every section in @sections { section.holds_only_recent(to) }
+  prove every section in @sections { section.allows_after(set_at, @setup.speed) }
+  prove if hold_only_set_timings(old @sections, @setup.timings) {
+    hold_only_set_timings(@sections, @setup.timings)
+  }
+
+  proof no_lump_holds_back_the_speed(@sections, @setup, @cuts, @speed_set_at)
 }
 
 fn run_sections(edit sections: [Section], from: Position, to: Position, speed: Speed) {
@@ -284,6 +217,12 @@ fn run_sections(edit sections: [Section], from: Position, to: Position, speed: S
       and if before.holds_only_recent(from) { sections[at].holds_only_recent(to) }
   }
 
+  claim every at, before in old sections {
+    every next: Pass {
+      if next.caught_at == to { sections[at].would_catch(next) == before.has_room_for(next) }
+    }
+  }
+
   for edit section in sections { section.run(from, to, speed) }
 }
 
@@ -293,9 +232,9 @@ fn speed_up_sections(edit sections: [Section], speed: Speed) {
     every held: Pass { sections[at].holds(held) == before.holds(held) }
   }
 
-  claim every at, before in old sections {
+  claim every section in sections {
     every current: Timing {
-      if current.is_sound(speed) and before.is_steady(current) { sections[at].allows(speed) }
+      if current.is_sound(speed) and section.holds_only_timing(current) { section.allows(speed) }
     }
   }
 
@@ -342,4 +281,157 @@ pub fn Machine.advance(edit self, cycles: Size) {
 
     @step()
   }
+}
+
+// ## What a cut has to do
+//
+// Machine.step claims each of these of the machine before and after it. They work out the turn and
+// the new lump's pass for themselves, so that a slip in the code is noticed.
+
+spec fn Machine.whose_turn(self) -> Int { @cuts % @sections.size }
+
+// The pass that the next lump will have, if it's caught.
+spec fn Machine.next_pass(self) -> Pass {
+  require @cuts < Int.max_value()
+
+  Pass {
+    caught_at: position_of(@cuts + 1, @sections.size),
+    timing: @setup.timings[@whose_turn()],
+    top_speed: @setup.speed,
+  }
+}
+
+spec fn is_one_cut(before: Machine, after: Machine) -> Bool {
+  after.cuts == before.cuts + 1 and after.sections.size == before.sections.size
+}
+
+// **Taking turns.** Only the section whose turn it is gets the lump. It catches it unless it's
+// stopped or being swabbed, or a lump that it still holds is in the way.
+spec fn offers_in_turn(before: Machine, after: Machine) -> Bool {
+  require is_one_cut(before, after)
+
+  turn = before.whose_turn()
+  is_caught = before.sections[turn].has_room_for(before.next_pass())
+  every at, section in before.sections {
+    after.sections[at].tally.offered == section.tally.offered + Int(at == turn)
+      and after.sections[at].received() == section.received() + Int(at == turn and is_caught)
+  }
+}
+
+// A lump that's caught has its own section's timing.
+spec fn catches_if_there_is_room(before: Machine, after: Machine) -> Bool {
+  require is_one_cut(before, after)
+
+  turn = before.whose_turn()
+  if before.sections[turn].has_room_for(before.next_pass()) {
+    after.sections[turn].holds(before.next_pass())
+  }
+}
+
+// **Cooling** starts at the section's own turn, whether or not it catches the lump.
+spec fn starts_cooling_in_turn(before: Machine, after: Machine) -> Bool {
+  require is_one_cut(before, after)
+
+  every at, section in before.sections {
+    after.sections[at].molds.cooling
+      == if at == before.whose_turn() { after.setup.coolings[at] } else { section.molds.cooling }
+  }
+}
+
+// Each lump stays where it was, with the timing that it had, until its pass is over.
+spec fn keeps_lumps(before: Machine, after: Machine) -> Bool {
+  require is_one_cut(before, after)
+
+  every at, section in before.sections {
+    every lump in section.lumps {
+      lump.pass.is_over(before.next_pass().caught_at) or after.sections[at].holds(lump.pass)
+    }
+  }
+}
+
+// No section gains any lump but the one that was cut for it.
+spec fn gains_no_other_lump(before: Machine, after: Machine) -> Bool {
+  require is_one_cut(before, after)
+
+  every at, section in before.sections {
+    every held: Pass {
+      if after.sections[at].holds(held) {
+        section.holds(held)
+          or (at == before.whose_turn() and held.is_for_same_lump(before.next_pass()))
+      }
+    }
+  }
+}
+
+// **Rejects.** A lump that's finished counts under its own outcome, in the section that held it.
+spec fn judges_finished_lumps(before: Machine, after: Machine) -> Bool {
+  require is_one_cut(before, after)
+
+  from = position_of(before.cuts, before.sections.size)
+  every at, section in before.sections {
+    after.sections[at].has_judged(section, from, before.next_pass().caught_at, before.speed)
+  }
+}
+
+// A lower speed starts at once, and while a higher one waits, the machine doesn't slow down.
+spec fn heads_for_set_speed(before: Machine, after: Machine) -> Bool {
+  min(before.speed, after.setup.speed) <= after.speed <= after.setup.speed
+}
+
+// **Steady running.** Only a lump with an older timing can make a running section divert another.
+spec fn only_diverts_for_older_timing(before: Machine) -> Bool {
+  require before.cuts < Int.max_value()
+
+  taker = before.sections[before.whose_turn()]
+  if taker.state == :running and taker.holds_only_timing(before.next_pass().timing) {
+    taker.has_room_for(before.next_pass())
+  }
+}
+
+// Only a lump with an older timing can delay a new speed.
+spec fn only_waits_for_older_timing(before: Machine, after: Machine) -> Bool {
+  if hold_only_set_timings(before.sections, before.setup.timings) {
+    after.speed == after.setup.speed
+  }
+}
+
+// ## Lemmas
+
+// A section's turn always comes at the same point of the cycle, so the lumps that it holds were
+// caught whole cycles ago.
+proof fn next_lump_comes_a_cycle_later(machine: Machine) {
+  require machine.cuts < Int.max_value()
+
+  spec turn = machine.whose_turn()
+  spec next = machine.next_pass().caught_at
+  claim next % ticks_per_cycle == position_of(turn + 1, machine.sections.size) % ticks_per_cycle
+  claim next > position_of(machine.cuts, machine.sections.size)
+  claim every lump in machine.sections[turn].lumps { lump.pass.caught_at + ticks_per_cycle <= next }
+
+  turns_repeat(machine.cuts, machine.sections.size)
+}
+
+// Two cycles after a speed was set, none of the lumps from before then is left.
+proof fn no_lump_holds_back_the_speed(sections: [Section], setup: Setup, cuts: Int, set_at: Int) {
+  require sections.size == setup.timings.size, 0 <= set_at <= cuts
+  require every section in sections {
+    section.holds_only_recent(position_of(cuts, sections.size))
+      and section.allows_after(position_of(set_at, sections.size), setup.speed)
+  }
+
+  claim if cuts >= set_at + 2 * sections.size {
+    every section in sections { section.allows(setup.speed) }
+  }
+
+  prove if cuts >= set_at + 2 * sections.size {
+    position_of(cuts, sections.size) >= position_of(set_at, sections.size) + 2 * ticks_per_cycle
+  }
+}
+
+proof fn turns_repeat(cuts: Int, sections: SectionCount) {
+  require 0 <= cuts < Int.max_value()
+
+  claim position_of(cuts + 1, sections) > position_of(cuts, sections)
+  claim position_of(cuts + 1, sections) % ticks_per_cycle
+    == position_of(cuts % sections + 1, sections) % ticks_per_cycle
 }

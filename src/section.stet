@@ -129,7 +129,7 @@ pub spec fn Section.catches_at(self, position: Position) -> Bool {
 }
 
 // Whether it has no lump left that was caught with another timing.
-pub spec fn Section.is_steady(self, current: Timing) -> Bool {
+pub spec fn Section.holds_only_timing(self, current: Timing) -> Bool {
   every lump in @lumps { lump.pass.timing == current }
 }
 
@@ -141,10 +141,16 @@ pub spec fn Section.holds(self, wanted: Pass) -> Bool {
   any lump in @lumps { lump.pass.is_for_same_lump(wanted) }
 }
 
+// Whether it will catch a lump, once it has run on to that lump's cut.
 pub spec fn Section.has_room_for(self, new_pass: Pass) -> Bool {
   @state == :running and every lump in @lumps {
     lump.pass.is_over(new_pass.caught_at) or new_pass.can_follow(lump.pass)
   }
+}
+
+// The same for a section that has already run on to the cut, and finished the lumps that were over.
+pub spec fn Section.would_catch(self, new_pass: Pass) -> Bool {
+  @state == :running and every lump in @lumps { new_pass.can_follow(lump.pass) }
 }
 
 // Whether it's what became of `before` by a position, with no lump offered on the way.
@@ -238,8 +244,7 @@ pub fn Section.offer(edit self, new_pass: Pass) {
   }
 
   // A running section only diverts a lump that would run into one that it holds.
-  spec is_caught =
-    old @state == :running and (old @lumps).all(lump => new_pass.can_follow(lump.pass))
+  spec is_caught = (old self).would_catch(new_pass)
   claim @received() == (old self).received() + if is_caught { 1 } else { 0 }
   claim @tally.offered == old @tally.offered + 1
   claim @state == (old @state).after(1)
@@ -248,7 +253,7 @@ pub fn Section.offer(edit self, new_pass: Pass) {
     if is_caught { old @lumps + [Lump { pass: new_pass }] } else { old @lumps },
   )
 
-  claim if old @state == :running and (old self).is_steady(new_pass.timing) { is_caught }
+  claim if old @state == :running and (old self).holds_only_timing(new_pass.timing) { is_caught }
 
   prove every lump in @lumps {
     if lump.pass.timing == new_pass.timing { new_pass.can_follow(lump.pass) }
@@ -365,7 +370,7 @@ pub fn Section.allow_speed(edit self, speed: Speed) {
 
   // It's only held back by a lump that has an older timing.
   claim every current: Timing {
-    if current.is_sound(speed) and (old self).is_steady(current) { @allows(speed) }
+    if current.is_sound(speed) and (old self).holds_only_timing(current) { @allows(speed) }
   }
 
   if @lumps.all(lump => lump.pass.top_speed >= speed) { return }
@@ -376,7 +381,7 @@ pub fn Section.allow_speed(edit self, speed: Speed) {
   })
 
   prove every current: Timing {
-    if current.is_sound(speed) and @is_steady(current) { are_in_line(faster) }
+    if current.is_sound(speed) and @holds_only_timing(current) { are_in_line(faster) }
   } by {
     steady_lumps_are_in_line(faster, current)
   }
