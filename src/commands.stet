@@ -39,8 +39,8 @@ pub fn run(command: Command) -> List<Text> fails Refusal | Stopped | Canceled {
     :window(edits) =>
       look_ahead(machine => reports.good_speeds(window.good_speeds(machine.setup.changed(edits))))
     :set(edits) => change(machine => machine.change(edits))
-    :stop(section) => change(machine => machine.set_running(section, false))
-    :start(section) => change(machine => machine.set_running(section, true))
+    :stop(section) => change(machine => machine.replace_state(section, :stopped))
+    :start(section) => change(machine => machine.replace_state(section, :running))
     :swab(section, lumps) => change(machine => machine.swab(section, lumps))
     :advance(cycles) => change(machine => machine.advance(cycles))
   }

@@ -27,7 +27,7 @@ pub fn try_change(machine: Machine, edits: [Edit]) -> List<Forecast> fails Refus
   var trial = copy machine
   trial.change(edits)
   for section in 0..trial.sections.size {
-    if trial.sections[section].state is :stopped { trial.set_running(section, true) }
+    if trial.sections[section].state is :stopped { trial.replace_state(section, :running) }
   }
 
   trial.advance(trial_cycles)

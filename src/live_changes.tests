@@ -135,11 +135,14 @@ fn random_run(sections: SectionCount, seed: Int) -> Run {
   var rng = random.new(seed), run = Run { machine: Machine(sections), seconds: [0.0] }
   for _ in 0..Int(1_200).round_up(sections) {
     run.machine.change(random_change(edit rng, run.machine)) catch _ {}
-    run.machine.set_running(rng.below(sections), rng.below(20) != 0)
+    run.machine.replace_state(
+      rng.below(sections),
+      if rng.below(20) == 0 { :stopped } else { :running },
+    )
     run.step()
   }
 
-  for section in 0..sections { run.machine.set_running(section, false) }
+  for section in 0..sections { run.machine.replace_state(section, :stopped) }
   for _ in 0..4 * sections { run.step() }
   run
 }
@@ -305,7 +308,7 @@ test "a swab does what a well-timed STOP and START would, and diverts no other s
       swabbed.swab(chosen, left)
     }
 
-    by_hand.set_running(chosen, left == 0)
+    by_hand.replace_state(chosen, if left == 0 { :running } else { :stopped })
     swabbed.step()
     by_hand.step()
     unswabbed.step()

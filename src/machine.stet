@@ -2,7 +2,7 @@
 // simulation moves from one cut to the next.
 import ./cycle { Position, Speed, ticks_per_cycle }
 import ./pass { Pass }
-import ./section { Section, Skips }
+import ./section { LastingState, Section, Skips }
 import ./setup { Edit, Refusal, SectionCount, Setup }
 import ./timing { Timing }
 
@@ -47,7 +47,7 @@ pub type Machine {
   claim every method { swabbed_get_nothing(old @sections, @sections) }
 
   // Left alone, a swab lasts for just that many of its section's turns.
-  claim every method except [set_running, swab] {
+  claim every method except [replace_state, swab] {
     every at, section in old @sections {
       @sections[at].state
         == section.state.after(@sections[at].tally.offered - section.tally.offered)
@@ -55,7 +55,7 @@ pub type Machine {
   }
 
   // Nothing else stops or starts a section, or changes what the engineers have set.
-  claim every method except [set_running] {
+  claim every method except [replace_state] {
     every at, section in old @sections {
       (@sections[at].state == :stopped) == (section.state == :stopped)
     }
@@ -107,17 +107,18 @@ pub fn Machine.change(edit self, edits: [Edit]) {
   @setup = changed
 }
 
-pub fn Machine.set_running(edit self, section: Size, is_running: Bool) {
+// Stops or starts a section, whatever state it was in, and so ends any swab there.
+pub fn Machine.replace_state(edit self, section: Size, state: LastingState) {
   require section < @sections.size
 
-  claim @sections[section].state == if is_running { :running } else { :stopped }
+  claim @sections[section].state == state
 
   // Nothing else changes, in that section or in any other.
   claim @sections[section].has_same_work((old @sections)[section])
   claim every at, other in old @sections { at == section or identical(@sections[at], other) }
   claim @speed == old @speed and @cuts == old @cuts
 
-  @sections[section].set_running(is_running)
+  @sections[section].replace_state(state)
 }
 
 // A stopped section can't be swabbed, or the end of the swab would give it glass.

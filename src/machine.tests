@@ -28,7 +28,7 @@ test "no lump is diverted in steady running, however many sections there are" {
 
 test "a stopped section's lumps are diverted, and the others don't get them" {
   var machine = Machine(2)
-  machine.set_running(0, false)
+  machine.replace_state(0, :stopped)
   machine.advance(5)
 
   expect machine.tallies() == [Tally { offered: 5, diverted: 5 }, Tally { offered: 5, bottles: 3 }]
@@ -49,7 +49,7 @@ test "a section that's stopped before a swab or during it stays stopped" {
   var machine = Machine(1)
   is_stopped_first = each(true, false)
   if not is_stopped_first { machine.swab(0, 2) }
-  machine.set_running(0, false)
+  machine.replace_state(0, :stopped)
   if is_stopped_first { expect machine.swab(0, 2) fails Stopped { section: 0 } }
   machine.advance(5)
 
@@ -69,7 +69,7 @@ test "a stopped section is empty two cycles after its last catch, even with the 
     :angle(:section(0), off(:takeout), 357.2),
   ])
   machine.step()
-  machine.set_running(0, false)
+  machine.replace_state(0, :stopped)
   for _ in 1..2 * machine.sections.size { machine.step() }
   expect machine.sections[0].lumps.size == 1
 
@@ -154,9 +154,9 @@ test "more time in the blow mold cures the slumping at a higher speed" {
 
 test "a section that's stopped for long cracks its bottles until its molds are warm again" {
   var machine = Machine(6)
-  machine.set_running(0, false)
+  machine.replace_state(0, :stopped)
   machine.advance(100)
-  machine.set_running(0, true)
+  machine.replace_state(0, :running)
   machine.advance(5)
   expect machine.sections[0].tally == Tally { offered: 105, diverted: 100, cracked: 4 }
 

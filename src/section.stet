@@ -49,6 +49,9 @@ pub type Skips = Int where 1 <= it <= 20
 // Only a section that's running takes glass. A stopped one has no swab, since START would end it.
 pub type State = running | swabbing(left: Skips) | stopped
 
+// The states that STOP and START bring, which don't end by themselves as a swab does.
+pub type LastingState = State where it is :running | :stopped
+
 // What the state comes to once some lumps have been offered.
 pub spec fn State.after(self, lumps: Int) -> State {
   match self {
@@ -222,10 +225,8 @@ pub spec fn Section.has_same_work(self, other: Section) -> Bool {
 
 pub fn Section.new() -> Section { Section {} }
 
-// A section that's stopped still finishes the lumps that it has. Either way, this ends a swab.
-pub fn Section.set_running(edit self, is_running: Bool) {
-  @state = if is_running { :running } else { :stopped }
-}
+// This ends any swab. A section that's stopped still finishes the lumps that it has.
+pub fn Section.replace_state(edit self, state: LastingState) { @state = state }
 
 pub fn Section.swab(edit self, lumps: Skips) {
   proved require @state != :stopped

@@ -41,11 +41,11 @@ test "a section works just the same after the longest run" {
 test "a stopped section finishes what it holds, and diverts the rest until it's started" {
   var section = Section()
   section.take_turn(0)
-  section.set_running(false)
+  section.replace_state(:stopped)
   for cycle_number in 1..4 { section.take_turn(cycle_number) }
   expect section.tally == Tally { offered: 4, diverted: 3, bottles: 1 }
 
-  section.set_running(true)
+  section.replace_state(:running)
   section.take_turn(4)
   expect section.lumps.size == 1
 }
@@ -128,7 +128,7 @@ fn temperatures(turns: [Turn], cuts: Cuts) -> List<F64> {
     }
 
     start = i128(number) * ticks_per_cycle
-    section.set_running(turn.is_running)
+    section.replace_state(if turn.is_running { :running } else { :stopped })
     section.set_cooling(turn.cooling)
     section.offer(Pass { caught_at: start, timing: angles, top_speed: 12 })
     for cut in 0..cuts {
