@@ -1,13 +1,16 @@
-// Words what the server tells an engineer.
+// Words the lines of each answer, and the reason for each refusal.
 import ./cycle
 import ./forecast { Forecast }
-import ./heat { Glass }
-import ./machine { Machine }
+import ./heat { Glass, PerMold }
+import ./machine { Machine, Stopped }
 import ./mechanisms { Clearance, Mechanism, Motion, clearances }
-import ./section { Section, State }
+import ./protocol { ParseError }
+import ./section { Section, State, Tally }
 import ./setup { Refusal, Setup }
 import ./timing { Event, Timing, off, on }
 import ./window { Obstacle, Window }
+
+// ## Answers
 
 pub fn travel_times() -> List<Text> {
   Mechanism.all.map(mechanism => {
@@ -42,12 +45,13 @@ pub fn status(machine: Machine) -> List<Text> {
 
 // A line for each section, and one for their total.
 pub fn production(sections: [Section]) -> List<Text> {
-  var lines = List<Text>()
-  for at, section in sections {
-    lines.push("{at + 1} {state_name(section.state)} {counts(sections[at..at + 1])}")
-  }
+  lines = numbered(sections, section => {
+    "{state_name(section.state)} {counts(section.tally, section.lumps.size)}"
+  })
 
-  lines + ["total {counts(sections)}"]
+  var total = Tally {}
+  for section in sections { total.add(section.tally) }
+  lines + ["total {counts(total, sections.sum(section => section.lumps.size))}"]
 }
 
 table state_name(state: State) -> Str {
@@ -56,29 +60,23 @@ table state_name(state: State) -> Str {
   :stopped     => "stopped"
 }
 
-fn counts(sections: [Section]) -> Text {
-  [
-    "lumps={sections.sum(section => section.tally.offered)}",
-    "bottles={sections.sum(section => section.tally.bottles)}",
-    "slumped={sections.sum(section => section.tally.slumped)}",
-    "cracked={sections.sum(section => section.tally.cracked)}",
-    "diverted={sections.sum(section => section.tally.diverted)}",
-    "forming={sections.sum(section => section.lumps.size)}",
-  ].join(" ")
+fn counts(tally: Tally, forming: Int) -> Text {
+  "lumps={tally.offered} {fates(tally)} forming={forming}"
+}
+
+// What became of the lumps that are no longer in a section.
+fn fates(tally: Tally) -> Text {
+  Tally { bottles, slumped, cracked, diverted, .. } = tally
+  "bottles={bottles} slumped={slumped} cracked={cracked} diverted={diverted}"
 }
 
 // Each section's molds, and the last lump that it formed, if there is one.
 pub fn temperatures(sections: [Section]) -> List<Text> {
-  var lines = List<Text>()
-  for at, section in sections {
-    blank = section.molds.celsius.blank_mold.to_fixed(0)
-    var line =
-      "{at + 1} blank_mold_c={blank} blow_mold_c={section.molds.celsius.blow_mold.to_fixed(0)}"
-    if section.last_formed is some(glass) { line.add(" {heat_drawn(glass)}") }
-    lines.push(line)
-  }
-
-  lines
+  numbered(sections, section => {
+    PerMold { blank_mold, blow_mold } = section.molds.celsius
+    molds = "blank_mold_c={blank_mold.to_fixed(0)} blow_mold_c={blow_mold.to_fixed(0)}"
+    if section.last_formed is some(glass) { "{molds} {heat_drawn(glass)}" } else { molds }
+  })
 }
 
 fn heat_drawn(glass: Glass) -> Text {
@@ -98,29 +96,17 @@ fn glass_temperatures(glass: Glass) -> Text {
 fn kilojoules(joules: F64) -> Text { (joules / 1_000.0).to_fixed(1) }
 
 pub fn coolings(setup: Setup) -> List<Text> {
-  var lines = List<Text>()
-  for at, cooling in setup.coolings {
-    lines.push("{at + 1} blank_mold={cooling.blank_mold} blow_mold={cooling.blow_mold}")
-  }
-
-  lines
+  numbered(
+    setup.coolings,
+    cooling => "blank_mold={cooling.blank_mold} blow_mold={cooling.blow_mold}",
+  )
 }
 
 pub fn forecasts(sections: [Forecast]) -> List<Text> {
-  var lines = List<Text>()
-  for at, section in sections {
+  numbered(sections, section => {
     Forecast { settled, added } = section
-    lines.push(
-      [
-        "{at + 1} settles={settled.outcome().name}",
-        glass_temperatures(settled),
-        "bottles={added.bottles} slumped={added.slumped} cracked={added.cracked}",
-        "diverted={added.diverted}",
-      ].join(" ")
-    )
-  }
-
-  lines
+    "settles={settled.outcome().name} {glass_temperatures(settled)} {fates(added)}"
+  })
 }
 
 pub fn good_speeds(window: Window?) -> List<Text> {
@@ -134,20 +120,44 @@ pub fn good_speeds(window: Window?) -> List<Text> {
 
 fn obstacle(reason: Obstacle) -> Text {
   match reason {
-    :bad_speed => "bad speed"
+    :bad_speed => parse_error(:bad(:speed))
     :refused(found) => refusal(found)
-    :spoils(section, harm) => "{harm.outcome.name} section={section + 1} {harm.mold.name}"
+    :spoils(section, harm) => "{harm.outcome.name} {section_name(section)} {harm.mold.name}"
   }
 }
 
+// A line for each section, which begins with its number.
+fn numbered<T>(sections: [T], describe: fn(T) -> Text) -> List<Text> {
+  List.filled_by(sections.size, at => "{section_number(at)} {describe(sections[at])}")
+}
+
+// ## Refusals
+
+pub fn parse_error(reason: ParseError) -> Text {
+  match reason {
+    :unknown => "unknown"
+    :usage(form) => "usage {form}"
+    :bad(expected) => "bad {expected.name}"
+  }
+}
+
+pub fn stopped(reason: Stopped) -> Text { "stopped {section_name(reason.section)}" }
+
 pub fn refusal(reason: Refusal) -> Text {
-  section = "section={reason.section + 1}"
+  section = section_name(reason.section)
   match reason.fault {
     :collision(found) =>
       "collision {section} at={cycle.angle_at(found.position)} {clearance_name(found.clearance)}"
     :out_of_order(rule) => "order {section} {event_name(rule.first)} after {event_name(rule.then)}"
   }
 }
+
+// ## Names
+
+// Engineers number the sections from 1.
+fn section_number(section: Size) -> Int { section + 1 }
+
+fn section_name(section: Size) -> Text { "section={section_number(section)}" }
 
 fn clearance_name(clearance: Clearance) -> Text {
   "{motion_name(clearance.a)} {motion_name(clearance.b)}"

@@ -33,6 +33,14 @@ pub fn Tally.since(self, earlier: Tally) -> Tally {
   }
 }
 
+pub fn Tally.add(edit self, other: Tally) {
+  @offered += other.offered
+  @diverted += other.diverted
+  @bottles += other.bottles
+  @slumped += other.slumped
+  @cracked += other.cracked
+}
+
 fn Tally.count(edit self, outcome: Outcome) {
   match outcome {
     :bottle => @bottles += 1

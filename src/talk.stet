@@ -24,11 +24,10 @@ pub fn handle_connection(edit connection: listener.Connection, sections: Section
     reply = ok_reply(commands.run(protocol.parse(line, sections))) catch e {
       match e {
         // The client may be speaking another protocol, so its later lines mustn't run as commands.
-        ParseError(:unknown) => return connection.send("ERR unknown\n")
-        ParseError(:usage(form)) => "ERR usage {form}\n"
-        ParseError(:bad(expected)) => "ERR bad {expected.name}\n"
-        Refusal(refusal) => "ERR {reports.refusal(refusal)}\n"
-        Stopped(stopped) => "ERR stopped section={stopped.section + 1}\n"
+        ParseError(:unknown) => return connection.send(error_reply(reports.parse_error(:unknown)))
+        ParseError(reason) => error_reply(reports.parse_error(reason))
+        Refusal(reason) => error_reply(reports.refusal(reason))
+        Stopped(reason) => error_reply(reports.stopped(reason))
         Canceled(_) => fail listener.EndReason.aborted
       }
     }
@@ -38,6 +37,7 @@ pub fn handle_connection(edit connection: listener.Connection, sections: Section
 }
 
 fn ok_reply(lines: [Text]) -> Text { "OK {lines.size}\n" + lines.map(line => "{line}\n").join("") }
+fn error_reply(reason: Str) -> Text { "ERR {reason}\n" }
 
 // The listener calls this whenever a connection ends, unless handle_connection returned normally.
 pub fn send_goodbye(socket: net.Conn, reason: listener.EndReason) {
