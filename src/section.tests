@@ -1,5 +1,6 @@
 import ./cycle { Angle, ticks_per_cycle }
-import ./timing { Event, off, on }
+import ./pass { pass_in }
+import ./timing { Event, late_arm, off, on, standard_with }
 
 // Runs the section up to its turn in a cycle, and offers it a lump.
 fn Section.take_turn(
@@ -8,13 +9,9 @@ fn Section.take_turn(
   changes: [(Event, Angle)] = [],
   speed: Speed = 10,
 ) {
-  var angles = timing.standard
-  for (event, angle) in changes { angles.set(event, angle) }
-  expect angles.fault(speed) is none
-
-  caught_at = (i128(cycle_number) + 1) * ticks_per_cycle
-  @run(caught_at - ticks_per_cycle, caught_at, speed)
-  @offer(Pass { caught_at, timing: angles, top_speed: speed })
+  new_pass = pass_in(i128(cycle_number) + 1, standard_with(changes), speed)
+  @run(new_pass.caught_at - ticks_per_cycle, new_pass.caught_at, speed)
+  @offer(new_pass)
 }
 
 fn Section.top_speeds(self) -> List<Speed> { @lumps.map(lump => lump.pass.top_speed) }
@@ -68,7 +65,7 @@ test "a swab skips just that many lumps, while the section finishes what it hold
 
 test "a lump that would have gone by anyway is one of a swab's" {
   var section = Section()
-  section.take_turn(0, [(off(:arm), 335), (on(:blow_head), 10), (on(:blank_mold), 5)])
+  section.take_turn(0, late_arm)
   section.swab(1)
   for cycle_number in 1..5 { section.take_turn(cycle_number) }
 
@@ -77,7 +74,7 @@ test "a lump that would have gone by anyway is one of a swab's" {
 
 test "one lump goes by if the new timing would run into the old" {
   var section = Section()
-  section.take_turn(0, [(off(:arm), 335), (on(:blow_head), 10), (on(:blank_mold), 5)])
+  section.take_turn(0, late_arm)
   for cycle_number in 1..5 { section.take_turn(cycle_number) }
 
   // The first lump slumps, because that timing blows it late.
@@ -95,9 +92,11 @@ test "the lumps in a section speed up only if their own timing allows it" {
   expect section.top_speeds() == [12, 12]
 }
 
-test "they don't speed up if the old timing would then run into the new" {
+test "a section's lumps don't speed up if the old timing would then run into the new" {
   var section = Section()
-  section.take_turn(0, [(off(:arm), 330), (on(:blow_head), 10), (on(:blank_mold), 5)])
+
+  // This arm is home at just 360° at 10 cycles a minute, and after that at 11.
+  section.take_turn(0, late_arm + [(off(:arm), 330)])
   section.take_turn(1)
   section.allow_speed(11)
   expect section.top_speeds() == [10, 10]
@@ -119,14 +118,10 @@ type Cuts = Int where 1 <= it <= 12
 
 // The temperatures at the end of each turn, if the other sections' cuts divide it into parts.
 fn temperatures(turns: [Turn], cuts: Cuts) -> List<F64> {
-  shifted: List<(Event, Angle)> = [(on(:plunger), 100), (on(:blow_head), 10)]
+  shifted = standard_with([(on(:plunger), 100), (on(:blow_head), 10)])
   var section = Section(), found = List<F64>()
   for number, turn in turns {
-    var angles = timing.standard
-    if turn.is_shifted {
-      for (event, angle) in shifted { angles.set(event, angle) }
-    }
-
+    angles = if turn.is_shifted { shifted } else { timing.standard }
     start = i128(number) * ticks_per_cycle
     section.replace_state(if turn.is_running { :running } else { :stopped })
     section.set_cooling(turn.cooling)

@@ -1,8 +1,21 @@
-fn standard_with(changes: [(Event, Angle)]) -> Timing {
+// ## Timings that other tests use too
+
+pub fn standard_with(changes: [(Event, Angle)]) -> Timing {
   var timing = standard
   for (event, angle) in changes { timing.set(event, angle) }
   timing
 }
+
+// At 10 cycles a minute, this arm isn't home until 5° into the next cycle, so its own blank mold
+// and blow head wait for it. That's sound, but the standard timing can't follow it, since its blank
+// mold starts to close at 0°. So going back to the standard timing diverts one lump.
+pub const late_arm: List<(Event, Angle)> = [
+  (off(:arm), 335),
+  (on(:blow_head), 10),
+  (on(:blank_mold), 5),
+]
+
+// ## Collisions and working order
 
 // Which two mechanisms collide, and at what angle.
 fn crash(timing: Timing, speed: Speed) -> (Mechanism, Mechanism, Angle)? {

@@ -1,6 +1,8 @@
 // What the scenes with generated inputs ask of a machine with two sections.
 import ../heat { Mold, Percent }
 import ../section { Skips }
+import ../timing { late_arm, standard }
+import ./engineer { angle_words }
 
 pub type SectionNumber = Int where 1 <= it <= 2
 
@@ -8,6 +10,7 @@ pub type SectionNumber = Int where 1 <= it <= 2
 // 13.3.
 pub type WholeSpeed = Int where 5 <= it <= 14
 
+// `usual_arm` puts back the angles that `late_arm` moves, which may divert a lump.
 pub type Setting =
   | speed(WholeSpeed)
   | cooling(SectionNumber, Mold, Percent)
@@ -29,8 +32,8 @@ pub fn Setting.words(self) -> Text {
   match self {
     :speed(speed) => "speed={speed}"
     :cooling(at, mold, percent) => "{at}.{mold.name}.cooling={percent}"
-    :late_arm(at) => "{at}.arm.off=335 {at}.blow_head.on=10 {at}.blank_mold.on=5"
-    :usual_arm(at) => "{at}.arm.off=274 {at}.blow_head.on=316 {at}.blank_mold.on=0"
+    :late_arm(at) => angle_words(at, late_arm)
+    :usual_arm(at) => angle_words(at, late_arm.map(((event, _)) => (event, standard.angle(event))))
   }
 }
 

@@ -2,7 +2,8 @@
 import tasks
 import server/scenarios
 import ../main { with_server }
-import ./engineer { answer, arm_of, ask, carry_out, report_line, send, usual_cooling }
+import ../timing { late_arm }
+import ./engineer { angle_words, answer, arm_of, ask, carry_out, report_line, send, usual_cooling }
 
 with scenarios
 
@@ -27,11 +28,11 @@ test "STATUS shows the speed that's set, and the one that the machine has reache
 }
 
 test "after a slowdown, a lump's strokes still have the room that they had at the higher speed" {
-  // The arm is home at 365° at 10 cycles a minute, and at 350° at 5.
+  // The late arm is home at 365° at 10 cycles a minute, and at 350° at 5.
   (first_speed, diverted) = each((10, 1), (5, 0))
   with_server("--manual --sections 2", () => {
     carry_out([
-      "SET speed={first_speed} 2.arm.off=335 2.blow_head.on=10 2.blank_mold.on=5",
+      "SET speed={first_speed} {angle_words(2, late_arm)}",
       "ADVANCE 1",
       "SET speed=5 2.blank_mold.on=0",
       "ADVANCE 3",
@@ -73,6 +74,7 @@ test "a change that's refused leaves the cooling, the angles and the speed as th
 }
 
 test "a collision that wraps around the cycle is refused" {
+  // The arm takes 30° to swing home, and the blank mold starts to close at 360°.
   with_server("--manual", () => {
     expect ask("SET 5.blow_head.on=10 5.arm.off=335")
       == "ERR collision section=5 at=0.0 arm blank_mold"

@@ -1,5 +1,7 @@
 // What an engineer does in the scenes: sends requests, and reads what the replies show.
 import server/scenarios { write_bytes }
+import ../cycle { Angle }
+import ../timing { Event }
 
 // Sends a request on the named connection, which stays open, and returns the reply.
 pub fn send(connection: Str, request: Str) -> Text {
@@ -49,6 +51,13 @@ pub fn all_that_shows() -> List<Text> {
 }
 
 // ## Setting it up
+
+// The settings that give a section these angles.
+pub fn angle_words(section: Int, angles: [(Event, Angle)]) -> Text {
+  angles
+    .map(((event, angle)) => "{section}.{event.mechanism.name}.{event.edge.name}={angle}")
+    .join(" ")
+}
 
 // Section 2 runs for 100 cycles, and then stands for 100 with the least cooling.
 pub fn stand_warm() {

@@ -2,10 +2,11 @@
 import tasks
 import server/scenarios
 import ../main { with_server }
+import ../timing { late_arm }
 import ./actions { Actions, Settings }
 import ./engineer {
-  all_that_shows, answer, ask, carry_out, field, report_line, send, stand_warm, stopped_sections,
-  usual_cooling,
+  all_that_shows, angle_words, answer, ask, carry_out, field, report_line, send, stand_warm,
+  stopped_sections, usual_cooling,
 }
 
 with scenarios
@@ -68,7 +69,7 @@ test "FORECAST shows that a section that was kept warm would crack fewer" {
 
 test "FORECAST counts a lump that a change of timing would divert" {
   with_server("--manual --sections 2", () => {
-    carry_out(["SET 2.arm.off=335 2.blow_head.on=10 2.blank_mold.on=5", "ADVANCE 1"])
+    carry_out(["SET {angle_words(2, late_arm)}", "ADVANCE 1"])
     expect answer("FORECAST 2.arm.off=274 2.blank_mold.on=0")[1].ends_with(" diverted=1")
   })
 }
