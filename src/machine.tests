@@ -1,6 +1,8 @@
+import random
+import ./heat
+import ./random_changes { random_change }
 import ./section { Tally }
 import ./timing { off, on }
-import ./heat
 
 fn Machine.tallies(self) -> List<Tally> { @sections.map(section => section.tally) }
 
@@ -55,6 +57,48 @@ test "a section that's stopped before a swab or during it stays stopped" {
 
   expect machine.sections[0].state == :stopped
   expect machine.tallies() == [Tally { offered: 5, diverted: 5 }]
+}
+
+// Three machines get the same random changes. In the first, one section is swabbed now and then. In
+// the second, an engineer sends it STOP and START at just the right moments, and the third runs on.
+test "a swab does what a well-timed STOP and START would, and diverts no other section's lumps" {
+  sections = each(1, 2, 7, 12)
+  var rng = random.new(each(0..5))
+  var swabbed = Machine(sections), by_hand = Machine(sections), unswabbed = Machine(sections)
+  chosen = rng.below(sections)
+  var left = 0, finished = 0
+  for cut in 0..300 * sections {
+    change = random_change(edit rng, swabbed)
+    if swabbed.setup.changed(change) succeeds {
+      swabbed.change(change)
+      by_hand.change(change)
+      unswabbed.change(change)
+    }
+
+    if rng.below(15 * sections) == 0 {
+      left = 1 + rng.below(20)
+      swabbed.swab(chosen, left)
+    }
+
+    by_hand.replace_state(chosen, if left == 0 { :running } else { :stopped })
+    swabbed.step()
+    by_hand.step()
+    unswabbed.step()
+    if cut % sections == chosen and left > 0 {
+      left -= 1
+      if left == 0 { finished += 1 }
+    }
+
+    expect swabbed.setup == unswabbed.setup and swabbed.speed == by_hand.speed
+    for at, section in swabbed.sections {
+      same = by_hand.sections[at]
+      expect section.tally == same.tally and section.lumps == same.lumps
+      expect section.molds == same.molds
+      expect at == chosen or section.tally.diverted == unswabbed.sections[at].tally.diverted
+    }
+  }
+
+  expect finished > 3
 }
 
 test "a stopped section is empty two cycles after its last catch, even with the longest pass" {

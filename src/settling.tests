@@ -1,6 +1,6 @@
 import random
-import ./live_changes { random_setup }
 import ./machine { Machine }
+import ./random_changes { random_setup }
 import ./section { Section }
 import ./setup { Edit, SectionCount }
 

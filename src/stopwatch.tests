@@ -3,102 +3,11 @@
 // The proofs reason in angles. This model works in seconds, from the travel times and the speeds
 // that the machine really ran at, and it has its own list of what can hit what.
 import random
-import ./cycle { Speed, Tenths }
-import ./heat { Mold, Percent }
 import ./machine { Machine }
 import ./mechanisms { Mechanism }
-import ./setup { Edit, SectionCount }
-import ./timing { Event, Timing, off, on }
-
-// ## Random changes
-
-// A section's events in their usual order, each with how long to leave before the next.
-const process: List<(Event, Int)> = [
-  (on(:blank_mold), 250),
-  (on(:funnel), 200),
-  (off(:funnel), 200),
-  (on(:baffle), 200),
-  (on(:plunger), 300),
-  (off(:plunger), 200),
-  (off(:baffle), 0),
-  (off(:blank_mold), 250),
-  (on(:arm), 650),
-  (on(:blow_mold), 250),
-  (off(:arm), 500),
-  (on(:blow_head), 150),
-  (off(:blow_head), 150),
-  (off(:blow_mold), 250),
-  (on(:takeout), 400),
-  (off(:takeout), 450),
-]
-
-fn random_speed(edit rng: random.Rng) -> Speed { Tenths.units(10 + rng.below(190)) }
-
-// A whole new timing. Half of its gaps have no room to spare at this speed.
-fn random_timing(edit rng: random.Rng, section: Size, speed: Speed) -> List<Edit> {
-  var edits = List<Edit>(), tenths = 0
-  slack = 1 + rng.below(900)
-  for (event, gap_ms) in process {
-    if rng.below(2) == 0 { tenths += rng.below(slack) }
-    edits.push(:angle(:section(section), event, Tenths.units(tenths % 3_600)))
-    tenths += (gap_ms * speed.units * 6).ceil_div(1_000)
-  }
-
-  edits
-}
-
-fn random_angle(edit rng: random.Rng, section: Size) -> Edit {
-  :angle(:section(section), process[rng.below(process.size)].0, Tenths.units(rng.below(3_600)))
-}
-
-fn random_percent(edit rng: random.Rng) -> Percent { Tenths.units(200 + rng.below(2_801)) }
-
-// A change that will be accepted, which gives each section a timing and a cooling of its own.
-pub fn random_setup(edit rng: random.Rng, sections: SectionCount) -> List<Edit> {
-  speed = random_speed(edit rng)
-  var edits: List<Edit> = [:speed(speed)]
-  for section in 0..sections {
-    edits.append(random_sound_timing(edit rng, section, speed))
-    for mold in Mold.all {
-      edits.push(:cooling(:section(section), mold, random_percent(edit rng)))
-    }
-  }
-
-  edits
-}
-
-fn random_sound_timing(edit rng: random.Rng, section: Size, speed: Speed) -> List<Edit> {
-  loop {
-    edits = random_timing(edit rng, section, speed)
-    if timing_after(edits).fault(speed) is none { return edits }
-  }
-}
-
-fn timing_after(edits: [Edit]) -> Timing {
-  var angles = timing.standard
-  for each_edit in edits {
-    if each_edit is :angle(_, event, angle) { angles.set(event, angle) }
-  }
-
-  angles
-}
-
-fn random_change(edit rng: random.Rng, machine: Machine) -> List<Edit> {
-  sections = machine.sections.size
-  section = rng.below(sections)
-  speed = random_speed(edit rng)
-  match rng.below(5) {
-    0 => [:speed(speed)]
-    1 => [:speed(machine.setup.limit().speed)]
-    2 => random_timing(edit rng, section, machine.setup.speed)
-    3 => [random_angle(edit rng, section)]
-    else => {
-      var edits: List<Edit> = [:speed(speed)]
-      for each_section in 0..sections { edits.append(random_timing(edit rng, each_section, speed)) }
-      edits
-    }
-  }
-}
+import ./random_changes { random_angle, random_angles, random_change, random_speed, random_timing }
+import ./setup { SectionCount }
+import ./timing { Event, Timing, off, on, standard_with }
 
 // ## What happened
 
@@ -227,6 +136,8 @@ fn Run.expect_safe_and_counted(self) {
   }
 }
 
+// ## Tests
+
 test "whatever is changed while it runs, nothing collides and every lump is accounted for" {
   random_run(3, each(0..100)).expect_safe_and_counted()
 }
@@ -251,10 +162,10 @@ test "a timing is accepted exactly when the stopwatch finds it safe" {
   var rng = random.new(1), accepted = 0
   for _ in 0..20_000 {
     speed = random_speed(edit rng)
-    var edits = random_timing(edit rng, 0, speed)
-    for _ in 0..rng.below(3) { edits.push(random_angle(edit rng, 0)) }
+    var changes = random_angles(edit rng, speed)
+    for _ in 0..rng.below(3) { changes.push(random_angle(edit rng)) }
 
-    angles = timing_after(edits)
+    angles = standard_with(changes)
     seconds = List.filled_by(5 * sections, cut => F64(cut) * 600.0 / F64(speed.units * sections))
     run = Run { machine: Machine(sections), seconds }
     lump = Catch { section: 0, cut: 0, timing: angles }
@@ -283,48 +194,4 @@ test "at a steady speed, a lump is diverted exactly when the stopwatch finds the
   }
 
   expect 100 < pauses < pairs - 100
-}
-
-// ## Swabs
-
-// Three machines get the same random changes. In the first, one section is swabbed now and then. In
-// the second, an engineer sends it STOP and START at just the right moments, and the third runs on.
-test "a swab does what a well-timed STOP and START would, and diverts no other section's lumps" {
-  sections = each(1, 2, 7, 12)
-  var rng = random.new(each(0..5))
-  var swabbed = Machine(sections), by_hand = Machine(sections), unswabbed = Machine(sections)
-  chosen = rng.below(sections)
-  var left = 0, finished = 0
-  for cut in 0..300 * sections {
-    change = random_change(edit rng, swabbed)
-    if swabbed.setup.changed(change) succeeds {
-      swabbed.change(change)
-      by_hand.change(change)
-      unswabbed.change(change)
-    }
-
-    if rng.below(15 * sections) == 0 {
-      left = 1 + rng.below(20)
-      swabbed.swab(chosen, left)
-    }
-
-    by_hand.replace_state(chosen, if left == 0 { :running } else { :stopped })
-    swabbed.step()
-    by_hand.step()
-    unswabbed.step()
-    if cut % sections == chosen and left > 0 {
-      left -= 1
-      if left == 0 { finished += 1 }
-    }
-
-    expect swabbed.setup == unswabbed.setup and swabbed.speed == by_hand.speed
-    for at, section in swabbed.sections {
-      same = by_hand.sections[at]
-      expect section.tally == same.tally and section.lumps == same.lumps
-      expect section.molds == same.molds
-      expect at == chosen or section.tally.diverted == unswabbed.sections[at].tally.diverted
-    }
-  }
-
-  expect finished > 3
 }
