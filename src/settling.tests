@@ -1,28 +1,28 @@
 import random
 import ./machine { Machine }
 import ./random_changes { random_setup }
-import ./section { Section }
 import ./setup { Edit, SectionCount }
 
-fn settled_machine(sections: SectionCount, edits: [Edit]) -> Machine {
-  var machine = Machine(sections)
+// Runs a copy of the machine until its molds have settled, and returns each section's last lump.
+// With the least cooling, a mold needs 20 minutes to get two thirds of the way, so this takes 7
+// hours.
+pub fn lumps_in_the_end(take machine: Machine, edits: [Edit]) -> List<Glass> {
   machine.change(edits)
-
-  // With the least cooling, a mold needs 20 minutes to get two thirds of the way. This is 7 hours.
-  machine.advance(42 * machine.setup.speed.units)
-  machine
+  minutes = 7 * 60
+  machine.advance(minutes * machine.setup.speed.units / 10)  // A speed's units are tenths.
+  machine.sections.map(section => section.last_formed else panic("it has been running"))
 }
 
-fn expect_to_form(section: Section, expected: Glass) {
-  formed = section.last_formed else panic("it has been running")
+fn expect_alike(formed: Glass, expected: Glass) {
   expect (expected.parison_celsius - formed.parison_celsius).abs() < 1e-6
   expect (expected.celsius - formed.celsius).abs() < 1e-6
 }
 
-// Runs a machine until its molds have settled, and compares each section's last lump.
 fn expect_to_settle(sections: SectionCount, edits: [Edit]) {
-  machine = settled_machine(sections, edits)
-  for at, section in machine.sections { expect_to_form(section, settled_glass(machine.setup, at)) }
+  changed = Setup(sections).changed(edits)
+  for at, formed in lumps_in_the_end(Machine(sections), edits) {
+    expect_alike(formed, settled_glass(changed, at))
+  }
 }
 
 test "the machine settles to the glass that was worked out, with the least or the most cooling" {
@@ -51,6 +51,6 @@ test "sections that are set alike settle alike, whatever their number and the ma
   sections = each(2..=12)
   var rng = random.new(each(0..3) * 12 + sections)
   edits = random_setup(edit rng, 1).map(for_every_section)
-  alone = settled_machine(1, edits).sections[0].last_formed else panic("it has been running")
-  for section in settled_machine(sections, edits).sections { expect_to_form(section, alone) }
+  alone = lumps_in_the_end(Machine(1), edits)[0]
+  for formed in lumps_in_the_end(Machine(sections), edits) { expect_alike(formed, alone) }
 }

@@ -1,6 +1,7 @@
 import random
 import ./machine { Machine }
 import ./random_changes { random_setup }
+import ./settling { lumps_in_the_end }
 import ./setup { SectionCount }
 
 fn makes_bottles(setup: Setup, speed: Speed) -> Bool {
@@ -40,11 +41,9 @@ test "at each higher speed, the glass leaves both molds hotter" {
   }
 }
 
-// What the real machine is making after 7 hours, which is long enough for any mold to settle.
-fn harms_in_the_end(take machine: Machine, speed: Speed) -> List<Harm?> {
-  machine.change([:speed(speed)])
-  machine.advance(42 * speed.units)
-  machine.sections.map(section => (section.last_formed else panic("it has been running")).harm())
+// What's wrong with the glass that the real machine settles to at a speed.
+fn harms_in_the_end(machine: Machine, speed: Speed) -> List<Harm?> {
+  lumps_in_the_end(machine, [:speed(speed)]).map(glass => glass.harm())
 }
 
 fn expect_to_meet(machine: Machine, number: Tenths, expected: Obstacle) {
