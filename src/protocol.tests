@@ -29,7 +29,7 @@ test "only a mold of a section has a cooling" {
   expect parse_line("SET 7.blow_mold.cooling=100") fails :bad(:section)
 }
 
-test "a section has to exist" {
+test "a section that a request names has to exist" {
   section = each("0", "7", "-1", "x", "99999999999999999999")
   expect parse_line("{each("TIMING", "CLEARANCES", "STOP", "START")} {section}") fails :bad(
     :section
@@ -120,7 +120,10 @@ test "every short number is taken as the plain number that was written, or refus
   }
 }
 
-test "so is one that's long, or has any other character in it" (slot: Slot, other: Char) {
+test "a number that's long, or has any other character in it, is taken as written or refused" (
+  slot: Slot,
+  other: Char,
+) {
   if other is ' ' | '\t' | '\n' | '\r' | '\u{c}' { return }  // These would end the word.
 
   zeros = "0".repeat(4_000)

@@ -33,7 +33,7 @@ test "the machine settles to the glass that was worked out, with the least or th
   ])
 }
 
-test "so it does with any timing, speed and cooling, and any number of sections" {
+test "the machine settles to the glass that was worked out, with any setup and number of sections" {
   sections = each(1..=12)
   var rng = random.new(sections)
   expect_to_settle(sections, random_setup(edit rng, sections))

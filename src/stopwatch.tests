@@ -138,19 +138,19 @@ fn Run.expect_safe_and_counted(self) {
 
 // ## Tests
 
-test "whatever is changed while it runs, nothing collides and every lump is accounted for" {
+test "among live changes to 3 sections, nothing collides and every lump is counted" {
   random_run(3, each(0..100)).expect_safe_and_counted()
 }
 
-test "the same holds for any number of sections" {
+test "among live changes to 1 to 12 sections, nothing collides and every lump is counted" {
   random_run(each(1..=12), each(100..110)).expect_safe_and_counted()
 }
 
-test "the same holds in more runs where the turns don't fall on whole angles" {
+test "when the turns fall between ticks, nothing collides and every lump is counted" {
   random_run(each(7, 11), each(0..30)).expect_safe_and_counted()
 }
 
-test "the random changes reach the hard cases" {
+test "the random live changes often hold the speed back, and often divert a lump" {
   sections = each(1, 3, 7, 11)
   runs = List.filled_by(10, seed => random_run(sections, seed))
   expect runs.sum(run => run.slowed_cuts) > 100

@@ -25,7 +25,7 @@ test "FORECAST says what the glass would come to, with a change or without, and 
   })
 }
 
-test "once the change is made, the machine does what FORECAST said" {
+test "once a change is made, the machine does what FORECAST said" {
   change = "speed=13.3 all.blow_mold.cooling=200"
   with_server("--manual --sections 2", () => {
     expect answer("FORECAST {change}") == [

@@ -61,7 +61,7 @@ test "the clock takes up a speed that was reached during an ADVANCE" {
   })
 }
 
-test "it keeps time when a cut doesn't take a whole number of milliseconds" {
+test "the machine keeps time when a cut doesn't take a whole number of milliseconds" {
   sections = each(7, 11)
   with_server("--sections {sections}", () => {
     wait(10m + 200ms)

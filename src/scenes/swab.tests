@@ -42,7 +42,7 @@ test "a section may still hold glass for as long as it shows as swabbing" {
   })
 }
 
-test "a swab ends by the clock too" {
+test "a swab ends by the clock, with no ADVANCE" {
   with_server("--sections 2", () => {
     carry_out(["SWAB 1 3"])
     wait(14s)  // Section 1's turns come at 3 s, 9 s and 15 s.
