@@ -1,18 +1,26 @@
 # Glass bottle forming machine
-A simulated machine that forms perfume bottles, and a TCP server through which engineers adjust it
-while it runs. A change that would make two mechanisms collide is refused whole. The machine tracks
-the heat drawn from each lump of glass, and reports slumped and cracked bottles by section. It can
-also say what a change would do to the glass, before the change is made.
+This program simulates a machine that forms perfume bottles, so that engineers can try changes to
+its timing, speed and cooling while it runs. They send it commands over TCP. It refuses the whole of
+any change that would make two mechanisms collide. It also tracks the heat that's drawn from each
+lump of glass, reports slumped and cracked bottles by section, and can say what a change would do to
+the glass before the change is made.
+
+## Running it
+Build the server, and start it:
 
     stet build
-    tmp/main --listen 127.0.0.1:7000
+    tmp/main --listen 127.0.0.1:7000 --manual --sections 2
 
-It has 6 sections, or 1 to 12 with `--sections`. It runs in real time, or with `--manual` only when
-it's told to ADVANCE. Anyone who can reach the address can change it, and nothing is saved.
+The machine has from 1 to 12 identical sections, and 6 if you leave out `--sections`. With
+`--manual`, it only moves when it's told to ADVANCE. Without that flag, it runs in real time.
+
+Anyone who can reach the address can change the machine. Nothing is saved, so a restart forgets
+stops and swabs, along with the settings, and every section takes glass again.
 
 ## A session
-Start it with `--manual --sections 2`, and connect with a client such as `nc 127.0.0.1 7000`. Type
-the lines that are marked `>`, without the mark.
+Start the server as above, and connect with a client such as `nc 127.0.0.1 7000`. Type the lines
+that are marked `>`, without the mark. This session asks how fast the machine could run, tries three
+changes, runs 50 cycles, and looks at the bottles.
 
     > LIMIT
     OK 2
@@ -36,11 +44,14 @@ the lines that are marked `>`, without the mark.
     1 blank_mold_c=435 blow_mold_c=476 last=bottle parison_c=973 bottle_c=761 blank_kj=22.7 blow_kj=26.0 air_kj=9.6
     2 blank_mold_c=430 blow_mold_c=394 last=slumped parison_c=973 bottle_c=787 blank_kj=22.8 blow_kj=20.3 air_kj=11.4
 
-The second SET is refused because the arm would still be swinging back past 360°, as the next cycle
-begins. The third is safe, but section 2 now blows too late to cool its bottles.
+The first SET is refused because section 2's arm would start before its blank mold is open, so the
+speed isn't changed either. The second is refused because the arm would still be swinging back past
+360°, as the next cycle begins. The third is safe, but section 2 now blows too late to cool its
+bottles.
 
 ## Reaching 13.3
-LIMIT allows 13.3, but the bottles would slump. Start again with `--manual --sections 2`:
+LIMIT allows 13.3 cycles a minute, but the bottles would slump. WINDOW shows the speeds that make
+good bottles, and FORECAST shows what a change would do. Restart the server in the same way:
 
     > WINDOW
     OK 3
@@ -79,8 +90,8 @@ Twice the air on the blow molds opens the window up to the limit. Changing both 
 engineer turns up the air first, and speeds up once FORECAST shows no rejects.
 
 ## Swabbing
-A section has to go without glass while its molds are oiled. Start again with
-`--manual --sections 2`:
+A section has to go without glass while its molds are oiled, which is called swabbing. Restart the
+server in the same way:
 
     > ADVANCE 100
     OK 0
@@ -104,6 +115,10 @@ A section has to go without glass while its molds are oiled. Start again with
 Section 1 finishes the glass that it has, lets three lumps go by, and then takes glass again by
 itself. Its molds cool as any empty molds do, so a long swab may crack the next bottles. Changes of
 timing, cooling and speed are checked and taken up as usual meanwhile.
+
+A section that's `swabbing` may still hold glass, and only `forming=0` shows that it's empty. A swab
+is counted in lumps and not in seconds, so ADVANCE uses it up, even when the machine runs by the
+clock.
 
 A second SWAB replaces the number still to be skipped, and START ends a swab early. A section that's
 stopped, before a swab or during it, stays stopped until START, and SWAB is refused meanwhile.
@@ -205,10 +220,10 @@ answers `OK 0` and does nothing.
 | `ERR unknown`, `ERR too_long`, `ERR full` | The line isn't a command, it's too long, or the server has no room. The connection is closed |
 
 ## What's proved
-These rules are proved of the simulated machine. Reading requests, wording replies and keeping time
-with the clock are only tested. So is whether the program's lists of what collides, and of the
-working order, match those above. Unless a rule says so, it isn't proved that a command always
-finishes, only that the rule holds when it does.
+The compiler proves these rules of the simulated machine, for every input. They take as given the
+program's own lists of what collides and of the working order, and the temperatures that it works
+out. Unless a rule says so, it isn't proved that a command always finishes, only that the rule holds
+when it does.
 
 **Changes**
 - A change is accepted exactly when it leaves every section in working order, with no collision at
@@ -227,8 +242,7 @@ finishes, only that the rule holds when it does.
 
 **Collisions and speed**
 - When a lump is caught, its strokes are planned in angles. The plans in a section never collide,
-  even if their timings differ, and the machine never runs faster than they were checked for. That
-  this keeps the mechanisms apart in seconds, while the speed changes, is only tested.
+  even if their timings differ, and the machine never runs faster than they were checked for.
 - The machine reaches a new speed within two cycles, whatever timings change in that time. It gets
   there at the next cut if that speed is lower, or if no lump is left that has an older timing.
 
@@ -238,50 +252,60 @@ finishes, only that the rule holds when it does.
 - A section that's stopped or being swabbed never catches a lump. A running section only diverts
   one while it still holds a lump with an older timing.
 - Left alone, a swab diverts just the number of lumps that was asked for, and then its section is
-  running again. That it makes no other section divert a lump is only tested.
+  running again.
 - Every lump that's cut is counted once, as a bottle, slumped, cracked, diverted or still forming.
 - A lump is finished at the first cut after its planned strokes end. None is forming for more than
   two cycles.
-- A finished lump is counted under the section that formed it, as slumped, cracked or a bottle by
-  the temperatures given above. Working out how hot it was is only tested.
+- A finished lump is counted under the section that formed it, as slumped, cracked or a bottle, by
+  comparing the temperatures that were worked out for it with the limits given above.
 - ADVANCE runs just the cycles that were asked for.
 - Moving on to the next cut never panics, until there have been 2⁶³ − 1 cuts. That's the limit of a
   run, and nonstop ADVANCE would take thousands of years to reach it.
 
-**Looking ahead.** FORECAST's counts are only tested. So are the temperatures that a section settles
-to, which these rules take as given.
+**Looking ahead**
 - FORECAST refuses just the changes that SET would, and names a real fault. What it says a section
   settles to depends only on what would be set.
 - What FORECAST and WINDOW take a section to settle to depends only on its own timing and cooling,
   and the speed, and not on its number or on the other sections.
 - Every speed from WINDOW's `slowest` to its `fastest` is good, and no slower one is. It only says
-  `none` if no speed is good. That none is good at 0.2 or more above `fastest` is only tested.
+  `none` if no speed is good.
 - Its `below:` and `beyond:` reasons are real at speeds 0.1 outside the window, and name the lowest
   section that has one. It only names spoiled glass at a speed that can be set.
 
 ## What's only tested
-- That the mechanisms stay apart in seconds while the speed changes. Random live changes to 1 to 12
-  sections are replayed against a stopwatch model that has its own rules, which also checks the
-  tables of clearances and working order.
-- That at a steady speed, a change of timing only diverts a lump if the last one is in its way.
-- That a swab does what a well-timed STOP and START would, to the counts, the heat and the speed,
-  and that the other sections divert no more lumps than without it, among random live changes.
-- How the heat flows. HEAT's figures are compared with a separate model at steady speeds and
-  several coolings.
-- That a running section's heat doesn't depend on its number or on how many others there are. With
-  random timings and coolings, and 1 to 12 sections, they agree to a millionth of a degree.
-- That the machine settles to the temperatures that FORECAST and WINDOW go by. With random timings
-  and coolings, and 1 to 12 sections, a long run agrees to a millionth of a degree.
-- That FORECAST's counts come true after random commands, and that it and WINDOW change nothing.
-- That no speed further above WINDOW's `fastest` is good. With random timings and coolings, every
-  speed is tried, and each step up leaves the glass hotter.
-- That both answer within a second with 12 sections, not counting time behind other clients'
-  ADVANCEs, and that the clock keeps time meanwhile.
-- That the machine keeps time with the clock, through changes of speed and ADVANCE.
-- Reading requests, calling the right part of the machine for each, and wording replies. The
+The rest isn't proved. Tests check it on chosen examples and on random ones.
+
+**Requests and the clock**
+- The server reads each request, calls the right part of the machine, and words the reply. The
   sessions above are run as tests, and so is the table of starting angles.
-- That a number is taken as the plain number that was written, or refused.
-- The margins in CLEARANCES, and many clients at once.
+- A number is taken as the plain number that was written, or it's refused.
+- Many clients can act at once, and none loses another's work.
+- The machine keeps time with the clock, through changes of speed and ADVANCE.
+
+**Collisions and lumps**
+- The mechanisms stay apart in seconds, and not just in angles, while the speed changes. Random live
+  changes to 1 to 12 sections are replayed against a stopwatch model that has its own rules.
+- The program's lists of what collides, and of the working order, match those above. The same model
+  checks them.
+- CLEARANCES gives the right margins.
+- At a steady speed, a change of timing only diverts a lump if the last one is in its way.
+- A swab does what a well-timed STOP and START would, to the counts, the heat and the speed. It
+  makes no other section divert a lump, even among random live changes.
+
+**Heat**
+- The temperatures of the glass and the molds follow the flows described above. HEAT's figures are
+  compared with a separate model at steady speeds and several coolings.
+- A running section's heat doesn't depend on its number or on how many others there are. With random
+  timings and coolings, and 1 to 12 sections, they agree to a millionth of a degree.
+
+**Looking ahead**
+- The machine settles to the temperatures that FORECAST and WINDOW go by. With random timings and
+  coolings, and 1 to 12 sections, a long run agrees to a millionth of a degree.
+- FORECAST's counts come true after random commands, and neither it nor WINDOW changes anything.
+- No speed that's 0.2 or more above WINDOW's `fastest` is good. With random timings and coolings,
+  every speed is tried, and each step up leaves the glass hotter.
+- FORECAST and WINDOW answer within a second with 12 sections, not counting time behind other
+  clients' ADVANCEs, and the clock keeps time meanwhile.
 
 ## What's checked as it runs
 A section's number is checked when a request is read, and again when it's used. The count of cuts is
