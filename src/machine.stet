@@ -423,10 +423,6 @@ proof fn no_lump_holds_back_the_speed(sections: [Section], setup: Setup, cuts: I
   claim if cuts >= set_at + 2 * sections.size {
     every section in sections { section.allows(setup.speed) }
   }
-
-  prove if cuts >= set_at + 2 * sections.size {
-    position_of(cuts, sections.size) >= position_of(set_at, sections.size) + 2 * ticks_per_cycle
-  }
 }
 
 proof fn turns_repeat(cuts: Int, sections: SectionCount) {
