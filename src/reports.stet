@@ -45,8 +45,8 @@ pub fn status(machine: Machine) -> List<Text> {
 
 // A line for each section, and one for their total.
 pub fn production(sections: [Section]) -> List<Text> {
-  lines = numbered(sections, section => {
-    "{state_name(section.state)} {counts(section.tally, section.lumps.size)}"
+  lines = numbered(sections, (number, section) => {
+    "{number} {state_name(section.state)} {counts(section.tally, section.lumps.size)}"
   })
 
   var total = Tally {}
@@ -72,9 +72,9 @@ fn fates(tally: Tally) -> Text {
 
 // Each section's molds, and the last lump that it formed, if there is one.
 pub fn temperatures(sections: [Section]) -> List<Text> {
-  numbered(sections, section => {
+  numbered(sections, (number, section) => {
     PerMold { blank_mold, blow_mold } = section.molds.celsius
-    molds = "blank_mold_c={blank_mold.to_fixed(0)} blow_mold_c={blow_mold.to_fixed(0)}"
+    molds = "{number} blank_mold_c={blank_mold.to_fixed(0)} blow_mold_c={blow_mold.to_fixed(0)}"
     if section.last_formed is some(glass) { "{molds} {heat_drawn(glass)}" } else { molds }
   })
 }
@@ -96,16 +96,15 @@ fn glass_temperatures(glass: Glass) -> Text {
 fn kilojoules(joules: F64) -> Text { (joules / 1_000.0).to_fixed(1) }
 
 pub fn coolings(setup: Setup) -> List<Text> {
-  numbered(
-    setup.coolings,
-    cooling => "blank_mold={cooling.blank_mold} blow_mold={cooling.blow_mold}",
-  )
+  numbered(setup.coolings, (number, cooling) => {
+    "{number} blank_mold={cooling.blank_mold} blow_mold={cooling.blow_mold}"
+  })
 }
 
 pub fn forecasts(sections: [Forecast]) -> List<Text> {
-  numbered(sections, section => {
+  numbered(sections, (number, section) => {
     Forecast { settled, added } = section
-    "settles={settled.outcome().name} {glass_temperatures(settled)} {fates(added)}"
+    "{number} settles={settled.outcome().name} {glass_temperatures(settled)} {fates(added)}"
   })
 }
 
@@ -126,9 +125,9 @@ fn obstacle(reason: Obstacle) -> Text {
   }
 }
 
-// A line for each section, which begins with its number.
-fn numbered<T>(sections: [T], describe: fn(T) -> Text) -> List<Text> {
-  List.filled_by(sections.size, at => "{section_number(at)} {describe(sections[at])}")
+// A line for each section, worded from its number and what's known of it.
+fn numbered<T>(sections: [T], line: fn(Int, T) -> Text) -> List<Text> {
+  List.filled_by(sections.size, at => line(section_number(at), sections[at]))
 }
 
 // ## Refusals
